@@ -1,0 +1,1 @@
+// Reads and writes Hebrew calendar dates, for a program in C.
