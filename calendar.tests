@@ -1,0 +1,48 @@
+import time
+
+test year_length {
+  5781 => 353
+  5786 => 354
+  5785 => 355
+  5784 => 383
+  5782 => 384
+  5787 => 385
+}
+
+test "a short common year and a long leap year have their months" {
+  expect shape(5781).month_lengths == [30, 29, 29, 29, 30, 29, 0, 0, 30, 29, 30, 29, 30, 29]
+  expect shape(5787).month_lengths == [30, 30, 30, 29, 30, 0, 30, 29, 30, 29, 30, 29, 30, 29]
+  expect shape(5787).is_leap and not shape(5781).is_leap
+}
+
+fn new_year_text(year: Year) -> Text { time.Date.from_day_number(new_year(year)).text() }
+
+test new_year_text {
+  5787 => "2026-09-12"
+  5745 => "1984-09-27"  // Postponed from a Tuesday, or the year would be too long.
+  5766 => "2005-10-04"  // Postponed from a Monday, or the year before would be too short.
+}
+
+// Gauss's formula for the first day of Passover, which counts no new moons. It gives a day of March
+// in the Julian calendar. Its fractions are exact here, in 492,480ths of a day.
+fn gauss_passover(year: Int) -> Int {
+  a = (12 * year + 17) % 19
+  b = year % 4
+  exact = 15_781_075 + 765_433 * a + 123_120 * b - 1565 * year
+  march = exact.floor_div(492_480)
+  fraction = exact.floor_mod(492_480)
+  delay = match (march + 3 * year + 5 * b + 5) % 7 {
+    2 | 4 | 6 => 1
+    1 if a > 6 and fraction * 2160 >= 1367 * 492_480 => 2
+    0 if a > 11 and fraction * 25_920 >= 23_269 * 492_480 => 1
+    else => 0
+  }
+
+  julian_year = year - 3760
+  end_of_february = 365 * julian_year + julian_year / 4 - 719_471
+  end_of_february + march + delay
+}
+
+test "every year begins 163 days after the Passover that Gauss's formula gives" {
+  for year in first_year..=last_year + 1 { expect new_year(year) == gauss_passover(year - 1) + 163 }
+}
