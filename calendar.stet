@@ -4,6 +4,7 @@
 // and has the number of the civil day that it shares its daylight with.
 
 import arrays
+import time
 
 export const first_year = 4000
 export const last_year = 6999
@@ -107,4 +108,80 @@ pub fn shape(year: Year) -> YearShape {
 
   month_lengths = arrays.map(Month.all, month => month_length(year, month))
   YearShape { year, is_leap: is_leap(year), length: year_length(year), month_lengths }
+}
+
+pub type Day = Int where 1 <= it <= 30
+
+// A date that its year really has.
+pub data HebrewDate { year: Year, month: Month, day: Day } where day <= month_length(year, month)
+
+// Returns none if the year has no such month, or the month has no such day.
+pub fn HebrewDate.of(year: Year, month: Month, day: Int) -> HebrewDate? {
+  claim (result is not none) == (1 <= day <= month_length(year, month))
+  claim if result is some(date) {
+    date.year == year and date.month == month and date.day == day
+  }
+
+  if 1 <= day <= month_length(year, month) { HebrewDate { year, month, day } } else { none }
+}
+
+fn days_before(year: Year, month: Month) -> Int {
+  var days = 0
+  for earlier in Month.all {
+    if earlier == month { break }
+    days += month_length(year, earlier)
+  }
+
+  days
+}
+
+pub fn HebrewDate.day_number(self) -> time.DayNumber {
+  new_year(@year) + days_before(@year, @month) + @day - 1
+}
+
+// Returns none for a day outside the years that the library covers.
+pub fn HebrewDate.from_day_number(number: Int) -> HebrewDate? {
+  claim (result is not none) == (new_year(first_year) <= number < new_year(last_year + 1))
+  claim if result is some(date) { date.day_number() == number }
+
+  if not (new_year(first_year) <= number < new_year(last_year + 1)) { return none }
+  year = year_of(number)
+  var day = number - new_year(year) + 1
+  for month in Month.all {
+    if day <= month_length(year, month) { return HebrewDate { year, month, day } }
+    day -= month_length(year, month)
+  }
+
+  never
+}
+
+fn year_of(number: Int) -> Year {
+  require new_year(first_year) <= number < new_year(last_year + 1)
+  claim new_year(result) <= number < new_year(result + 1)
+
+  var low: Year = first_year, high: Year = last_year
+  while low < high {
+    invariant low <= high and new_year(low) <= number < new_year(high + 1)
+
+    middle = (low + high + 1) / 2
+    if new_year(middle) <= number { low = middle } else { high = middle - 1 }
+  }
+
+  low
+}
+
+// Returns the civil date that has this date's daylight.
+pub fn HebrewDate.civil(self) -> time.Date {
+  claim result.day_number() == @day_number()
+
+  time.Date.from_day_number(@day_number())
+}
+
+// Returns none for a day outside the years that the library covers.
+pub fn HebrewDate.from_civil(civil: time.Date, is_after_sunset: Bool) -> HebrewDate? {
+  claim if result is some(date) {
+    date.day_number() == civil.day_number() + if is_after_sunset { 1 } else { 0 }
+  }
+
+  HebrewDate.from_day_number(civil.day_number() + if is_after_sunset { 1 } else { 0 })
 }

@@ -1,5 +1,3 @@
-import time
-
 test year_length {
   5781 => 353
   5786 => 354
@@ -45,4 +43,43 @@ fn gauss_passover(year: Int) -> Int {
 
 test "every year begins 163 days after the Passover that Gauss's formula gives" {
   for year in first_year..=last_year + 1 { expect new_year(year) == gauss_passover(year - 1) + 163 }
+}
+
+fn civil_text(year: Year, month: Month, day: Day) -> Text? {
+  HebrewDate.of(year, month, day).map(date => date.civil().text())
+}
+
+test civil_text {
+  5708, :iyar, 5      => "1948-05-14"
+  5699, :cheshvan, 16 => "1938-11-10"
+  5734, :tishrei, 10  => "1973-10-06"
+  5784, :adar_2, 14   => "2024-03-24"
+  5785, :adar, 14     => "2025-03-14"
+  4000, :tishrei, 1   => "0239-09-16"
+  6999, :elul, 29     => "3239-09-19"
+  5784, :kislev, 30   => none
+  5784, :adar, 14     => none
+  5785, :adar_1, 14   => none
+}
+
+test "counting off a year's days one by one agrees with both conversions" (year: Year) {
+  var number = gauss_passover(year - 1) + 163
+  for month in Month.all {
+    for day in 1..=month_length(year, month) {
+      date = HebrewDate { year, month, day }
+      civil = time.Date.from_day_number(number)
+      expect date.civil() == civil
+      expect HebrewDate.from_civil(civil, false) == date
+      expect HebrewDate.from_civil(time.Date.from_day_number(number - 1), true) == date
+      if month == :nisan and day == 15 { expect number == gauss_passover(year) }
+      number += 1
+    }
+  }
+
+  expect number == gauss_passover(year) + 163
+}
+
+test "the days just outside the range have no date" {
+  expect HebrewDate.from_day_number(new_year(first_year) - 1) is none
+  expect HebrewDate.from_day_number(new_year(last_year + 1)) is none
 }
