@@ -6,6 +6,8 @@
 import arrays
 import time
 
+must not panic
+
 export const first_year = 4000
 export const last_year = 6999
 
@@ -39,7 +41,7 @@ pub fn is_leap(year: Year) -> Bool {
   has_leap_month(year)
 }
 
-fn has_leap_month(year: Int) -> Bool { (7 * year + 1) % 19 < 7 }
+fn has_leap_month(year: Size) -> Bool { (7 * year + 1) % 19 < 7 }
 
 // The calendar counts time in parts, from six in the evening.
 const hour = 1080
@@ -126,25 +128,28 @@ pub fn HebrewDate.of(year: Year, month: Month, day: Int) -> HebrewDate? {
 }
 
 fn days_before(year: Year, month: Month) -> Int {
-  var days = 0
-  for earlier in Month.all {
-    if earlier == month { break }
-    days += month_length(year, earlier)
-  }
-
-  days
+  Month.all[..Int(month)].sum(earlier => month_length(year, earlier))
 }
 
 pub fn HebrewDate.day_number(self) -> time.DayNumber {
+  claim never panics
+  claim terminates
+  claim first_day <= result <= last_day by { cases @month }
+
   new_year(@year) + days_before(@year, @month) + @day - 1
 }
 
+pub const first_day = new_year(first_year)
+pub const last_day = new_year(last_year + 1) - 1
+
 // Returns none for a day outside the years that the library covers.
 pub fn HebrewDate.from_day_number(number: Int) -> HebrewDate? {
-  claim (result is not none) == (new_year(first_year) <= number < new_year(last_year + 1))
+  claim never panics
+  claim terminates
+  claim (result is not none) == (first_day <= number <= last_day)
   claim if result is some(date) { date.day_number() == number }
 
-  if not (new_year(first_year) <= number < new_year(last_year + 1)) { return none }
+  if not (first_day <= number <= last_day) { return none }
   year = year_of(number)
   var day = number - new_year(year) + 1
   for month in Month.all {
@@ -156,7 +161,7 @@ pub fn HebrewDate.from_day_number(number: Int) -> HebrewDate? {
 }
 
 fn year_of(number: Int) -> Year {
-  require new_year(first_year) <= number < new_year(last_year + 1)
+  require first_day <= number <= last_day
   claim new_year(result) <= number < new_year(result + 1)
 
   var low: Year = first_year, high: Year = last_year
@@ -179,9 +184,33 @@ pub fn HebrewDate.civil(self) -> time.Date {
 
 // Returns none for a day outside the years that the library covers.
 pub fn HebrewDate.from_civil(civil: time.Date, is_after_sunset: Bool) -> HebrewDate? {
-  claim if result is some(date) {
-    date.day_number() == civil.day_number() + if is_after_sunset { 1 } else { 0 }
-  }
+  spec number = civil.day_number() + if is_after_sunset { 1 } else { 0 }
+
+  claim (result is not none) == (first_day <= number <= last_day)
+  claim if result is some(date) { date.day_number() == number }
 
   HebrewDate.from_day_number(civil.day_number() + if is_after_sunset { 1 } else { 0 })
+}
+
+pub proof fn each_day_has_one_date(a: HebrewDate, b: HebrewDate) {
+  claim if a.day_number() == b.day_number() { a == b }
+
+  is_within_its_year(a)
+  is_within_its_year(b)
+  months_do_not_overlap(a.year, a.month, b.month)
+  months_do_not_overlap(a.year, b.month, a.month)
+  prove if a.year < b.year { new_year(a.year + 1) <= new_year(b.year) }
+  prove if b.year < a.year { new_year(b.year + 1) <= new_year(a.year) }
+}
+
+proof fn is_within_its_year(date: HebrewDate) {
+  claim new_year(date.year) <= date.day_number() < new_year(date.year + 1)
+}
+
+proof fn months_do_not_overlap(year: Year, earlier: Month, later: Month) {
+  claim if Int(earlier) < Int(later) {
+    days_before(year, earlier) + month_length(year, earlier) <= days_before(year, later)
+  } by {
+    cases earlier
+  }
 }
