@@ -1,0 +1,2 @@
+// Source can't hold gershayim except as an escape, so tests type a quotation mark for them.
+pub fn typeset(text: Str) -> Text { text.replace(`"`, "\u{05f4}") }
