@@ -75,3 +75,77 @@ pub fn write_year(year: Year) -> Text {
   thousands = write(year / 1000)
   if year % 1000 == 0 { "{thousands} אלפים" } else { thousands + write(year % 1000) }
 }
+
+// Spellings that are in use besides the regular ones. Most reorder the letters, to make a good word
+// or avoid a bad one. Any other order is refused, since nearly any word would pass for a number.
+table irregular(letters: Str) -> Number? {
+  "יה"           => 15
+  "יו"           => 16
+  "חי"           => 18
+  "תער" or "עתר" => 670
+  "תערב"         => 672
+  "עדרת"         => 674
+  "עזרת"         => 677
+  "עטרת"         => 679
+  "פרת"          => 680
+  "תרחצ"         => 698
+  "תשדמ"         => 744
+  else           => none
+}
+
+table without_final_form(symbol: Char) -> Char {
+  'ך'  => 'כ'
+  'ם'  => 'מ'
+  'ן'  => 'נ'
+  'ף'  => 'פ'
+  'ץ'  => 'צ'
+  else => symbol
+}
+
+pub fn without_marks(word: Str) -> Text { word.replace(geresh, "").replace(gershayim, "") }
+
+// Reads a numeral below 1000, with or without its marks.
+pub fn read(word: Str) -> Number? {
+  symbols = without_marks(word).char_list().map(without_final_form)
+  if irregular(Text.from_chars(symbols)) is some(number) { return number }
+
+  var total: Int = 0
+  for symbol in symbols {
+    letter = try Letter.all.first_where(each => each.symbol == symbol)
+    total = try Number.of(total + letter.value)
+  }
+
+  number = try Number.of(total)
+  if spell(number).map(letter => letter.symbol) == symbols { number } else { none }
+}
+
+fn read_thousands(word: Str) -> Int? {
+  number = try read(word)
+  if number <= 9 { number * 1000 } else { none }
+}
+
+// Reads a year as it's written, so that it's below 1000 if the thousands were left out.
+pub fn read_year(words: [Text]) -> Int? {
+  match words {
+    [word] => read_one_word_year(word)
+    [thousands, "אלפים"] => read_thousands(thousands)
+    [thousands, rest] | [thousands, "אלפים", rest] =>
+      (try read_thousands(thousands)) + (try read(rest))
+    else => none
+  }
+}
+
+fn read_one_word_year(word: Str) -> Int? {
+  if word.cut_text(geresh) is (first, some(rest))
+      and read_thousands(first) is some(thousands)
+      and read(rest) is some(number) {
+    return thousands + number
+  }
+
+  // The letter for 5000 often has no geresh. It can't be a unit if hundreds come after it.
+  if word.strip_prefix("ה") is some(rest) and read(rest) is some(number) and number >= 100 {
+    return 5000 + number
+  }
+
+  try read(word)
+}

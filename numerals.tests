@@ -34,3 +34,42 @@ test "every numeral has the letters of its hundreds, tens and units" {
     expect write(number).replace(geresh, "").replace(gershayim, "") == customary
   }
 }
+
+test read {
+  "טו"             => 15
+  "ל׳"             => 30
+  typeset(`י"ה`)   => 15
+  typeset(`ח"י`)   => 18
+  typeset(`תש"ן`)  => 750
+  typeset(`תשד"מ`) => 744
+  typeset(`תרח"ץ`) => 698
+  ""               => none
+  "׳"              => none
+  "שנת"            => none  // The word for "year of" has the letters of 750.
+  "יי"             => none
+  "תתר"            => none
+  "15"             => none
+}
+
+fn year_in(text: Str) -> Int? { read_year(typeset(text).words().map(word => "{word}")) }
+
+test year_in {
+  `תשפ"ז`          => 787
+  `ה׳תשפ"ז`        => 5787
+  `התשפ"ז`         => 5787
+  `התש"ה`          => 5705
+  `תש"ה`           => 705
+  `תשפ׳ז`          => 787
+  `ה׳ תשפ"ז`       => 5787
+  `ה׳ אלפים תשפ"ז` => 5787
+  `ד׳תתקס"ה`       => 4965
+  `ה׳`             => 5
+  `תש פז`          => none
+  `הפז`            => none
+  ""               => none
+}
+
+test "every numeral and every year reads back" {
+  for number in 1..=999 { expect read(write(number)) == number }
+  for year in calendar.first_year..=calendar.last_year { expect year_in(write_year(year)) == year }
+}
