@@ -1,0 +1,60 @@
+// Splits an entry into words, and evens out the ways in which people and programs type them.
+
+import ./numerals { geresh, gershayim }
+
+must not panic
+
+type Kind = digit | latin | hebrew | single_mark | double_mark | ignored | separator
+
+table kind_of(symbol: Char) -> Kind? {
+  '0'..='9'                                    => :digit
+  'a'..='z'                                    => :latin
+  'א'..='ת'                                    => :hebrew
+  '\'' or '`' or '\u{05f3}' or '\u{2018}' or '\u{2019}' => :single_mark
+  '"' or '\u{05f4}' or '\u{201c}' or '\u{201d}' => :double_mark
+  // Hebrew vowel points, and the dot under a transliterated letter.
+  '\u{05b0}'..='\u{05bd}' or '\u{05bf}' or '\u{05c1}' or '\u{05c2}' or '\u{05c7}' or '\u{0323}' => :ignored
+  // Marks of direction, and the byte-order mark.
+  '\u{200e}' or '\u{200f}' or '\u{202a}'..='\u{202e}' or '\u{2066}'..='\u{2069}' or '\u{feff}' => :ignored
+  ' ' or '\t' or '\r' or '\n' or '\u{00a0}' or ',' or '.' or '/' or '(' or ')' => :separator
+  // Hyphens and dashes, including the Hebrew maqaf.
+  '-' or '\u{05be}' or '\u{2010}'..='\u{2014}' => :separator
+  else                                         => none
+}
+
+table plain_lower_case(symbol: Char) -> Char {
+  'Ḥ' or 'ḥ' => 'h'
+  'Ṭ' or 'ṭ' => 't'
+  else       => symbol.lower_ascii()
+}
+
+// Each word is all digits, all lower-case Latin letters, or Hebrew letters with their marks.
+// Returns none for any other character, since one such as "?" may change what the entry means.
+pub fn split(text: Str) -> List<Text>? {
+  var words = List<Text>(), word = "", word_kind = Kind.separator
+  for typed in text.chars {
+    symbol = plain_lower_case(typed)
+    kind = try kind_of(symbol)
+    match kind {
+      :ignored => {}
+      :single_mark if word_kind == :hebrew => word.add(geresh)
+      :double_mark if word_kind == :hebrew => word.add(gershayim)
+      :single_mark if word_kind == :latin => {}  // As in Sh'vat.
+      :single_mark | :double_mark | :separator => word_kind = :separator
+      :digit | :latin | :hebrew => {
+        if kind != word_kind { finish(edit word, edit words) }
+        word.push_char(symbol)
+        word_kind = kind
+      }
+    }
+  }
+
+  finish(edit word, edit words)
+  words
+}
+
+fn finish(edit word: Text, edit words: List<Text>) {
+  // Two apostrophes often stand in for gershayim.
+  if not word.is_empty() { words.push(word.replace(geresh + geresh, gershayim)) }
+  word.clear()
+}
