@@ -1,0 +1,127 @@
+// The names of both calendars' months: the one that's written, and the many that are read.
+
+import time
+import ./calendar { Month }
+import ./numerals
+
+must not panic
+
+pub table in_english(month: Month) -> Str {
+  :tishrei  => "Tishrei"
+  :cheshvan => "Cheshvan"
+  :kislev   => "Kislev"
+  :tevet    => "Tevet"
+  :shevat   => "Shevat"
+  :adar     => "Adar"
+  :adar_1   => "Adar I"
+  :adar_2   => "Adar II"
+  :nisan    => "Nisan"
+  :iyar     => "Iyar"
+  :sivan    => "Sivan"
+  :tammuz   => "Tammuz"
+  :av       => "Av"
+  :elul     => "Elul"
+}
+
+pub table in_hebrew(month: Month) -> Str {
+  :tishrei  => "תשרי"
+  :cheshvan => "חשוון"
+  :kislev   => "כסלו"
+  :tevet    => "טבת"
+  :shevat   => "שבט"
+  :adar     => "אדר"
+  :adar_1   => "אדר א׳"
+  :adar_2   => "אדר ב׳"
+  :nisan    => "ניסן"
+  :iyar     => "אייר"
+  :sivan    => "סיוון"
+  :tammuz   => "תמוז"
+  :av       => "אב"
+  :elul     => "אלול"
+}
+
+pub const civil_in_hebrew: [Str; 12] = [
+  "ינואר", "פברואר", "מרץ", "אפריל", "מאי", "יוני",
+  "יולי", "אוגוסט", "ספטמבר", "אוקטובר", "נובמבר", "דצמבר",
+]
+
+pub type AnyMonth = hebrew(Month) | civil(time.Month)
+
+// Finds the month that these words name, with nothing left over. Spellings are listed and never
+// guessed at, since Nisan and Sivan, or Adar I and Adar II, are only a slip apart.
+pub fn named(words: [Text]) -> AnyMonth? {
+  name = numerals.without_marks(words.join(""))
+
+  // In Hebrew, "in" or "of" is a letter joined to the name.
+  spelled(name) else spelled(try (name.strip_prefix("ב") else name.strip_prefix("ל")))
+}
+
+fn spelled(name: Str) -> AnyMonth? {
+  if hebrew_month(name) is some(month) { :hebrew(month) } else { :civil(try civil_month(name)) }
+}
+
+fn hebrew_month(name: Str) -> Month? {
+  if after_any(name, ["adar", "ador", "אדר"]) is some(rest) { return which_adar(rest) }
+
+  // Two months have longer names, Marcheshvan and Menachem Av.
+  if after_any(name, ["mar", "מר"]) is some(rest) and by_spelling(rest) == :cheshvan {
+    return :cheshvan
+  }
+
+  if after_any(name, ["menachem", "menahem", "מנחם"]) is some(rest) and by_spelling(rest) == :av {
+    return :av
+  }
+
+  by_spelling(name)
+}
+
+fn after_any(name: Str, prefixes: [Str]) -> Text? {
+  for prefix in prefixes {
+    if name.strip_prefix(prefix) is some(rest) { return rest }
+  }
+
+  none
+}
+
+table which_adar(suffix: Str) -> Month? {
+  ""                         => :adar
+  "i" or "1" or "a" or "alef" or "aleph" or "rishon" => :adar_1
+  "א" or "ראשון" or "הראשון" => :adar_1
+  "ii" or "2" or "b" or "bet" or "beth" or "beit" or "beis" or "bais" or "sheni" or "sheini" => :adar_2
+  "ב" or "שני" or "השני"     => :adar_2
+  else                       => none
+}
+
+table by_spelling(name: Str) -> Month? {
+  "tishrei" or "tishri" or "tishrey" or "tishre" or "tishrai" or "תשרי" => :tishrei
+  "cheshvan" or "heshvan" or "kheshvan" or "cheshvon" or "heshvon" => :cheshvan
+  "cheshwan" or "heshwan" or "חשון" or "חשוון" => :cheshvan
+  "kislev" or "kislew" or "kisleiv" or "chislev" or "כסלו" or "כסליו" => :kislev
+  "tevet" or "teves" or "teveth" or "tebet" or "tebeth" or "teives" or "טבת" => :tevet
+  "shevat" or "shvat" or "shebat" or "shevot" or "שבט" => :shevat
+  "firstadar"                                  => :adar_1
+  "secondadar" or "veadar" or "vadar" or "weadar" or "ואדר" => :adar_2
+  "nisan" or "nissan" or "nison" or "nisson" or "ניסן" => :nisan
+  "iyar" or "iyyar" or "iyor" or "אייר" or "איר" => :iyar
+  "sivan" or "siwan" or "sivon" or "סיון" or "סיוון" => :sivan
+  "tammuz" or "tamuz" or "tammus" or "tamus" or "תמוז" => :tammuz
+  "av" or "ab" or "ov" or "אב"                 => :av
+  "elul" or "ellul" or "אלול"                  => :elul
+  else                                         => none
+}
+
+table civil_month(name: Str) -> time.Month? {
+  "january" or "jan" or "ינואר"              => 1
+  "february" or "feb" or "פברואר"            => 2
+  "march" or "mar" or "מרץ" or "מרס"         => 3
+  "april" or "apr" or "אפריל"                => 4
+  "may" or "מאי"                             => 5
+  "june" or "jun" or "יוני"                  => 6
+  "july" or "jul" or "יולי"                  => 7
+  "august" or "aug" or "אוגוסט"              => 8
+  "september" or "sep" or "sept" or "ספטמבר" => 9
+  "october" or "oct" or "אוקטובר"            => 10
+  "november" or "nov" or "נובמבר"            => 11
+  "december" or "dec" or "דצמבר"             => 12
+  else                                       => none
+}
