@@ -1,0 +1,83 @@
+// Finds the day, the month and the year in an entry. Whether there's such a date is decided later.
+
+import ./calendar { Month }
+import ./months { AnyMonth }
+import ./numerals
+import ./problem { Problem }
+import ./words as splitting
+
+must not panic
+
+// The year is as it was written, perhaps without its thousands.
+pub data HebrewEntry { year: Int, month: Month, day: Int }
+
+pub fn parse(text: Str) -> HebrewEntry {
+  words = without_fillers(splitting.split(text) else fail Problem.unreadable)
+  first = words.first() else fail Problem.incomplete
+  fields = if is_digits(first) or numerals.read(first) is not none {
+    day_first(words)
+  } else {
+    month_first(words)
+  }
+
+  match fields.month {
+    :hebrew(month) => hebrew_entry(fields, month)
+    :civil(_) => fail Problem.unknown_month
+  }
+}
+
+fn is_digits(word: Str) -> Bool { word.bytes.all(byte => byte.is_digit()) }
+
+// Drops the words that say nothing, as in "the 15th of Nisan".
+fn without_fillers(words: [Text]) -> List<Text> {
+  var kept = List<Text>()
+  for at, word in words {
+    is_ordinal = word is "st" | "nd" | "rd" | "th" and at > 0 and is_digits(words[at - 1])
+    is_filler = numerals.without_marks(word) is "the" | "of" | "לחודש" | "בחודש" | "שנת" | "לפק"
+    if not (is_ordinal or is_filler) { kept.push(word) }
+  }
+
+  kept
+}
+
+data Fields { day: Text, month: AnyMonth, year: List<Text> }
+
+// As in "15 Nisan 5787".
+fn day_first(words: [Text]) -> Fields {
+  [day, _, ..] = words else fail Problem.incomplete
+  (month, year) = leading_month(words[1..]) else fail Problem.unknown_month
+  if year.is_empty() { fail Problem.incomplete }
+  Fields { day, month, year }
+}
+
+// As in "Nisan 15, 5787". The day has to be in digits, or the letter that says which Adar it is
+// could be taken for a missing day.
+fn month_first(words: [Text]) -> Fields {
+  if words.size >= 3
+      and is_digits(words[words.size - 2])
+      and months.named(words[..words.size - 2]) is some(month) {
+    return Fields { day: words[words.size - 2], month, year: words.last_items(1) }
+  }
+
+  (_, rest) = leading_month(words) else fail Problem.unreadable
+  fail if rest.size < 2 { Problem.incomplete } else { Problem.unreadable }
+}
+
+// The longest names are a separate "in", and then two words such as "Adar Sheni".
+const max_month_words = 3
+
+// Returns the month with the longest name that the words begin with, and the words after it.
+fn leading_month(words: [Text]) -> (AnyMonth, List<Text>)? {
+  for size in reverse 1..=min(words.size, max_month_words) {
+    if months.named(words[..size]) is some(month) { return (month, copy words[size..]) }
+  }
+
+  none
+}
+
+fn hebrew_entry(fields: Fields, month: Month) -> HebrewEntry {
+  day = fields.day.to_int() else numerals.read(fields.day) else fail Problem.unreadable
+  in_digits = if fields.year is [word] { word.to_int() } else { none }
+  year = in_digits else numerals.read_year(fields.year) else fail Problem.unreadable
+  HebrewEntry { year, month, day }
+}

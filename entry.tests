@@ -1,0 +1,54 @@
+fn hebrew(day: Int, month: Month, year: Int) -> HebrewEntry { HebrewEntry { year, month, day } }
+
+test "Hebrew dates are found in either script, and in a mix of them" {
+  text = each(
+    "15 Nisan 5787",
+    "the 15th of Nissan, 5787",
+    "Nisan 15th, 5787",
+    "15-nisan-5787",
+    `ט"ו בניסן ה'תשפ"ז`,
+    `טו ניסן התשפז`,
+    `ט"ו לחודש ניסן שנת ה' אלפים תשפ"ז`,
+    `15 ניסן 5787`,
+    `ט"ו Nisan ה' תשפ"ז`,
+  )
+  expect parse(text) == hebrew(15, :nisan, 5787)
+}
+
+test "what follows Adar is told apart from the day and from the thousands" {
+  expect parse("14 Adar 2 5787") == hebrew(14, :adar_2, 5787)
+  expect parse("Adar 2 14, 5787") == hebrew(14, :adar_2, 5787)
+  expect parse("Adar 2, 5787") == hebrew(2, :adar, 5787)
+  expect parse(`ב' אדר א' תשפ"ז לפ"ק`) == hebrew(2, :adar_1, 787)
+  expect parse(`ב' אדר ה' תשפ"ז`) == hebrew(2, :adar, 5787)
+  expect parse(`ב' ב-אדר ב' ה' תשפ"ז`) == hebrew(2, :adar_2, 5787)
+}
+
+test "a date with a part missing is refused" {
+  text = each(
+    "",
+    "15",
+    "15 Nisan",
+    "Nisan 15",
+    "Nisan 5787",
+    "14 Adar 2",
+    "Adar II 5787",
+    `אדר ב' תשפ"ז`,
+    `ט"ו ניסן שנת`,
+  )
+  expect parse(text) fails :incomplete
+}
+
+test "nothing in an entry is skipped to make it a date" {
+  expect parse("15 Nivan 5787") fails :unknown_month
+  expect parse("14 15 Nisan 5787") fails :unknown_month
+  text = each(
+    "15 Nisan 5787?",
+    "about 15 Nisan 5787",
+    "15 Nisan 5787 or 5788",
+    "14 Adar III 5787",
+    "15 Nisan 5787 (22 April 2027)",
+    "15 Nisan 99999999999999999999",
+  )
+  expect parse(text) fails :unreadable
+}
