@@ -1,6 +1,21 @@
 // Reads and writes Hebrew calendar dates, for a program in C.
 
 import ./calendar { Year, YearShape }
+import ./entry
+import ./problem { Problem }
+import ./reading { Reading }
+
+must not panic
+
+// Reads one entry, which is a single date in UTF-8. It takes bytes and not text, so that an old
+// list in another encoding is refused and doesn't stop the caller.
+export fn read(bytes: [u8]) -> Reading fails Problem {
+  text = bytes.utf8() else fail Problem.not_utf8
+  reading.of_hebrew(entry.parse(text))
+}
+
+// Says in English why an entry was refused. The text is static, and isn't freed.
+export fn explain(problem: Problem) -> Str { problem.message }
 
 // Returns a year's month lengths and whether it has a leap month, or none if it's out of range.
 export fn year_shape(year: Int) -> YearShape? { calendar.shape(try Year.of(year)) }

@@ -1,3 +1,64 @@
+import ./helpers { typeset }
+
+// Each day that an entry may mean, in both calendars.
+fn in_english(text: Str) -> Text {
+  read(text).days
+    .map(day => "{day.hebrew_wording.english} = {day.civil_wording.english}")
+    .join(" or ")
+}
+
+test "an entry comes back in both calendars and both languages" {
+  result = read(`ט"ו ניסן תשפ"ז`)
+  expect result.is_thousands_supplied and result.shape == year_shape(5787)
+  [day] = result.days else panic("there's one day")
+  expect (day.hebrew.year, day.hebrew.month, day.hebrew.day) == (5787, :nisan, 15)
+  expect day.civil.text() == "2027-04-22"
+  expect day.hebrew_wording.english == "15 Nisan 5787"
+  expect day.hebrew_wording.hebrew == typeset(`ט"ו בניסן ה׳תשפ"ז`)
+  expect day.civil_wording.english == "22 April 2027"
+  expect day.civil_wording.hebrew == "22 באפריל 2027"
+}
+
+test "thousands are supplied only where they were left out" {
+  expect in_english("5 Iyar 708") == "5 Iyar 5708 = 14 May 1948"
+  expect in_english(`כ' טבת ד'תתקס"ה`) == "20 Tevet 4965 = 20 December 1204"
+  expect not read("5 Iyar 5708").is_thousands_supplied
+  expect read(each("5 Iyar 87", `ה' אייר פ"ז`, "5 Iyar 0")) fails :short_year
+  expect read(each("5 Iyar 1948", "29 Elul 3999", "1 Tishrei 7000")) fails :out_of_range
+}
+
+test "Adar alone gives each month that it could be" {
+  expect in_english("14 Adar 5784")
+    == "14 Adar I 5784 = 23 February 2024 or 14 Adar II 5784 = 24 March 2024"
+  expect in_english("14 Adar II 5784") == "14 Adar II 5784 = 24 March 2024"
+  expect in_english("14 Adar 5785") == "14 Adar 5785 = 14 March 2025"
+  expect in_english("30 Adar 5784") == "30 Adar I 5784 = 10 March 2024"
+}
+
+test "a date that its year doesn't have is refused" {
+  expect read(each("14 Adar I 5785", "14 Adar II 5785")) fails :not_leap_year
+  text = each(
+    "30 Cheshvan 5786",
+    "30 Kislev 5784",
+    "30 Adar 5785",
+    "30 Adar II 5784",
+    "31 Adar 5784",
+    "0 Av 5787",
+  )
+  expect read(text) fails :no_such_day
+  expect in_english("30 Cheshvan 5785") == "30 Cheshvan 5785 = 1 December 2024"
+}
+
+test "fifteen and sixteen are rewritten in their customary forms" {
+  expect read(`י"ה שבט תשי"ו`).days[0].hebrew_wording.hebrew == typeset(`ט"ו בשבט ה׳תשט"ז`)
+  expect read(`י"ו שבט תשי"ה`).days[0].hebrew_wording.hebrew == typeset(`ט"ז בשבט ה׳תשט"ו`)
+}
+
+test "an entry in an old Hebrew encoding is refused" {
+  expect read([0xe8, 0xe5, ' ', 0xe0, 0xe1]) fails :not_utf8
+  expect explain(:not_utf8) == "the entry isn't UTF-8 text"
+}
+
 test "a year's shape is given only for the years that the library covers" {
   expect year_shape(5787)?.length == 385
   expect year_shape(each(4000, 6999)) is not none

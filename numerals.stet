@@ -79,8 +79,6 @@ pub fn write_year(year: Year) -> Text {
 // Spellings that are in use besides the regular ones. Most reorder the letters, to make a good word
 // or avoid a bad one. Any other order is refused, since nearly any word would pass for a number.
 table irregular(letters: Str) -> Number? {
-  "יה"           => 15
-  "יו"           => 16
   "חי"           => 18
   "תער" or "עתר" => 670
   "תערב"         => 672
@@ -106,7 +104,9 @@ pub fn without_marks(word: Str) -> Text { word.replace(geresh, "").replace(gersh
 
 // Reads a numeral below 1000, with or without its marks.
 pub fn read(word: Str) -> Number? {
-  symbols = without_marks(word).char_list().map(without_final_form)
+  // Fifteen and sixteen are understood as ten plus five and ten plus six too.
+  customary = without_marks(word).replace("יה", "טו").replace("יו", "טז")
+  symbols = customary.char_list().map(without_final_form)
   if irregular(Text.from_chars(symbols)) is some(number) { return number }
 
   var total: Int = 0

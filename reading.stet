@@ -1,0 +1,108 @@
+// Checks a parsed entry against its year, and gives the days that it may mean.
+
+import time
+import ./calendar { HebrewDate, Month, Year, YearShape }
+import ./entry { HebrewEntry }
+import ./problem { Problem }
+import ./wording { Wording }
+
+must not panic
+
+// One day, in both calendars.
+pub data Dates {
+  hebrew: HebrewDate,
+  // The Gregorian date that has the Hebrew date's daylight.
+  civil: time.Date,
+  hebrew_wording: Wording,
+  civil_wording: Wording,
+}
+
+pub data Reading {
+  // One day, or two if the entry says only Adar in a leap year. Then Adar I is first.
+  days: List<Dates>,
+  // The Hebrew year that the days are in.
+  shape: YearShape,
+  // True if the entry's year had no thousands, and 5000 was added.
+  is_thousands_supplied: Bool,
+}
+
+pub fn of_hebrew(entry: HebrewEntry) -> Reading {
+  spec meant_year = if entry.year <= 999 { 5000 + entry.year } else { entry.year }
+
+  claim if succeeds {
+    result.shape.year == meant_year and every day in result.days {
+      day.hebrew.year == meant_year
+        and day.hebrew.day == entry.day
+        and day.civil.day_number() == day.hebrew.day_number()
+    }
+  }
+
+  claim if succeeds {
+    result.days.map(day => day.hebrew.month)
+      == months_meant(result.shape.is_leap, entry.month, entry.day)
+  }
+
+  year = full_year(entry.year)
+  days = possible_dates(year, entry.month, entry.day).map(date => dates(date, date.civil()))
+  Reading { days, shape: calendar.shape(year), is_thousands_supplied: year != entry.year }
+}
+
+// Only Adar I has a thirtieth day.
+spec fn months_meant(is_leap: Bool, month: Month, day: Int) -> [Month] {
+  if month != :adar or not is_leap {
+    [month]
+  } else if day == 30 {
+    [Month.adar_1]
+  } else {
+    [Month.adar_1, :adar_2]
+  }
+}
+
+// A year below 100 is refused, since 87 more likely means 5787 than 5087.
+fn full_year(written: Int) -> Year {
+  claim succeeds == (100 <= written <= 999 or 4000 <= written <= 6999)
+  claim if succeeds {
+    result == if written <= 999 { 5000 + written } else { written }
+  }
+
+  if written < 100 { fail Problem.short_year }
+  Year.of(if written < 1000 { 5000 + written } else { written }) else fail Problem.out_of_range
+}
+
+fn possible_dates(year: Year, month: Month, day: Int) -> List<HebrewDate> {
+  spec longest = if month == :adar and calendar.is_leap(year) {
+    30
+  } else {
+    calendar.month_length(year, month)
+  }
+
+  claim succeeds == (1 <= day <= longest)
+  claim if succeeds {
+    every date in result { date.year == year and date.day == day }
+  }
+
+  claim if succeeds {
+    result.map(date => date.month) == months_meant(calendar.is_leap(year), month, day)
+  }
+
+  if month is :adar_1 | :adar_2 and not calendar.is_leap(year) { fail Problem.not_leap_year }
+
+  months: List<Month> = if month == :adar and calendar.is_leap(year) {
+    [:adar_1, :adar_2]
+  } else {
+    [month]
+  }
+
+  possible = months.filter_map(each => HebrewDate.of(year, each, day))
+  if possible.is_empty() { fail Problem.no_such_day }
+  possible
+}
+
+fn dates(hebrew: HebrewDate, civil: time.Date) -> Dates {
+  Dates {
+    hebrew,
+    civil,
+    hebrew_wording: wording.of_hebrew(hebrew),
+    civil_wording: wording.of_civil(civil),
+  }
+}
