@@ -1,5 +1,6 @@
 // Finds the day, the month and the year in an entry. Whether there's such a date is decided later.
 
+import time
 import ./calendar { Month }
 import ./months { AnyMonth }
 import ./numerals
@@ -11,8 +12,12 @@ must not panic
 // The year is as it was written, perhaps without its thousands.
 pub data HebrewEntry { year: Int, month: Month, day: Int }
 
-pub fn parse(text: Str) -> HebrewEntry {
-  words = without_fillers(splitting.split(text) else fail Problem.unreadable)
+pub data CivilEntry { year: Int, month: Int, day: Int, is_after_sunset: Bool }
+pub type Entry = hebrew(HebrewEntry) | civil(CivilEntry)
+
+pub fn parse(text: Str) -> Entry {
+  var words = without_fillers(splitting.split(text) else fail Problem.unreadable)
+  is_after_sunset = remove_sunset_mark(edit words) == :after
   first = words.first() else fail Problem.incomplete
   fields = if is_digits(first) or numerals.read(first) is not none {
     day_first(words)
@@ -21,8 +26,10 @@ pub fn parse(text: Str) -> HebrewEntry {
   }
 
   match fields.month {
-    :hebrew(month) => hebrew_entry(fields, month)
-    :civil(_) => fail Problem.unknown_month
+    // That could be the evening that begins the date, or the one that ends it.
+    :hebrew(_) if is_after_sunset => fail Problem.sunset_on_hebrew_date
+    :hebrew(month) => :hebrew(hebrew_entry(fields, month))
+    :civil(month) => :civil(civil_entry(fields, month, is_after_sunset))
   }
 }
 
@@ -38,6 +45,30 @@ fn without_fillers(words: [Text]) -> List<Text> {
   }
 
   kept
+}
+
+type Sunset = before | after
+
+// Removes words such as "after sunset" from the end or the start.
+fn remove_sunset_mark(edit words: List<Text>) -> Sunset? {
+  if words.size < 2 { return none }
+  for at in [words.size - 2, 0] {
+    if sunset_mark(words[at], words[at + 1]) is some(mark) {
+      words.remove_range(at, at + 2)
+      return mark
+    }
+  }
+
+  none
+}
+
+fn sunset_mark(first: Str, second: Str) -> Sunset? {
+  if second is not "sunset" | "sundown" | "שקיעה" | "השקיעה" { return none }
+  match first {
+    "before" | "לפני" => :before
+    "after" | "אחרי" | "אחר" | "לאחר" => :after
+    else => none
+  }
 }
 
 data Fields { day: Text, month: AnyMonth, year: List<Text> }
@@ -81,3 +112,16 @@ fn hebrew_entry(fields: Fields, month: Month) -> HebrewEntry {
   year = in_digits else numerals.read_year(fields.year) else fail Problem.unreadable
   HebrewEntry { year, month, day }
 }
+
+fn civil_entry(fields: Fields, month: time.Month, is_after_sunset: Bool) -> CivilEntry {
+  [year] = fields.year else fail Problem.unreadable
+  CivilEntry { year: civil_year(year), month, day: number(fields.day), is_after_sunset }
+}
+
+fn civil_year(word: Str) -> Int {
+  year = number(word)
+  if word.size < 4 { fail Problem.short_year }
+  year
+}
+
+fn number(word: Str) -> Int { word.to_int() else fail Problem.unreadable }

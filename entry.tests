@@ -1,4 +1,8 @@
-fn hebrew(day: Int, month: Month, year: Int) -> HebrewEntry { HebrewEntry { year, month, day } }
+fn hebrew(day: Int, month: Month, year: Int) -> Entry { :hebrew(HebrewEntry { year, month, day }) }
+
+fn civil(day: Int, month: Int, year: Int, is_after_sunset: Bool = false) -> Entry {
+  :civil(CivilEntry { year, month, day, is_after_sunset })
+}
 
 test "Hebrew dates are found in either script, and in a mix of them" {
   text = each(
@@ -51,4 +55,28 @@ test "nothing in an entry is skipped to make it a date" {
     "15 Nisan 99999999999999999999",
   )
   expect parse(text) fails :unreadable
+}
+
+test "civil dates are found with the month in either place" {
+  text = each(
+    "7 January 2027",
+    "Jan. 7th, 2027",
+    "07-JAN-2027",
+    "7 בינואר 2027",
+    "7 Jan 2027 before sunset",
+  )
+  expect parse(text) == civil(7, 1, 2027)
+  expect parse(each("7 Jan 27", "7 Jan 987")) fails :short_year
+  expect parse(each(`7 Jan תשפ"ז`, "ז' Jan 2027", "7 Jan 2027 evening")) fails :unreadable
+}
+
+test "the sunset mark may come last or first, on a civil date only" {
+  text =
+    each("7 Jan 2027 (after sunset)", "After sundown, January 7, 2027", "7 בינואר 2027 לאחר השקיעה")
+  expect parse(text) == civil(7, 1, 2027, is_after_sunset: true)
+  expect parse("15 Nisan 5787 after sunset") fails :sunset_on_hebrew_date
+  expect parse("after sunset") fails :incomplete
+  expect parse(
+    each("7 Jan 2027 not after sunset", "before sunset 7 Jan 2027 after sunset")
+  ) fails :unreadable
 }

@@ -10,8 +10,16 @@ must not panic
 // Reads one entry, which is a single date in UTF-8. It takes bytes and not text, so that an old
 // list in another encoding is refused and doesn't stop the caller.
 export fn read(bytes: [u8]) -> Reading fails Problem {
+  claim terminates
+  claim if succeeds {
+    1 <= result.days.size <= 2 and every day in result.days { day.is_one_day() }
+  }
+
   text = bytes.utf8() else fail Problem.not_utf8
-  reading.of_hebrew(entry.parse(text))
+  match entry.parse(text) {
+    :hebrew(written) => reading.of_hebrew(written)
+    :civil(written) => reading.of_civil(written)
+  }
 }
 
 // Says in English why an entry was refused. The text is static, and isn't freed.

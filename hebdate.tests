@@ -1,3 +1,4 @@
+import time
 import ./helpers { typeset }
 
 // Each day that an entry may mean, in both calendars.
@@ -63,4 +64,46 @@ test "a year's shape is given only for the years that the library covers" {
   expect year_shape(5787)?.length == 385
   expect year_shape(each(4000, 6999)) is not none
   expect year_shape(each(Int.min_value(), 0, 3999, 7000, Int.max_value())) is none
+}
+
+test in_english {
+  "11 September 2026"              => "29 Elul 5786 = 11 September 2026"
+  "11 September 2026 after sunset" => "1 Tishrei 5787 = 11 September 2026, after sunset"
+  "10 March 2024 after sunset"     => "1 Adar II 5784 = 10 March 2024, after sunset"
+  "31 December 1999 after sunset"  => "23 Tevet 5760 = 31 December 1999, after sunset"
+  "29 February 2000"               => "23 Adar I 5760 = 29 February 2000"
+  "15 September 0239 after sunset" => "1 Tishrei 4000 = 15 September 0239, after sunset"
+  "19 September 3239"              => "29 Elul 6999 = 19 September 3239"
+}
+
+test "the evening of the new year has the new year's shape" {
+  expect read("11 September 2026 after sunset").shape == year_shape(5787)
+}
+
+test "a civil date that doesn't exist or is out of range is refused" {
+  expect read(each("29 February 1900", "31 April 2027", "0 May 2027")) fails :no_such_day
+  text = each("15 September 0239", "19 September 3239 after sunset", "15 Mar 5787", "1 May 20270")
+  expect read(text) fails :out_of_range
+}
+
+fn expect_wording_reads_back(day: reading.Dates) {
+  expect read(day.civil_wording.english).days == [day]
+  expect read(day.civil_wording.hebrew).days == [day]
+  expect read(day.hebrew_wording.english).days.map(each => each.hebrew) == [day.hebrew]
+  expect read(day.hebrew_wording.hebrew).days.map(each => each.hebrew) == [day.hebrew]
+}
+
+test "all four wordings of every day in a year read back" (year: Year, is_after_sunset: Bool) {
+  first = read("1 Tishrei {year}").days[0].civil.day_number()
+  for offset in 0..calendar.year_length(year) {
+    civil = time.Date.from_day_number(first + offset - if is_after_sunset { 1 } else { 0 })
+    written = entry.CivilEntry {
+      year: civil.year,
+      month: civil.month,
+      day: civil.day,
+      is_after_sunset,
+    }
+
+    expect_wording_reads_back(reading.of_civil(written).days[0])
+  }
 }

@@ -2,7 +2,7 @@
 
 import time
 import ./calendar { HebrewDate, Month, Year, YearShape }
-import ./entry { HebrewEntry }
+import ./entry { CivilEntry, HebrewEntry }
 import ./problem { Problem }
 import ./wording { Wording }
 
@@ -11,10 +11,17 @@ must not panic
 // One day, in both calendars.
 pub data Dates {
   hebrew: HebrewDate,
-  // The Gregorian date that has the Hebrew date's daylight.
+  // The Gregorian date. For a Hebrew entry, it's the one that has the Hebrew date's daylight.
   civil: time.Date,
+  // True if a civil entry said so. `civil` is then as it was written, and `hebrew` is the day that
+  // began on its evening.
+  is_after_sunset: Bool,
   hebrew_wording: Wording,
   civil_wording: Wording,
+}
+
+pub spec fn Dates.is_one_day(self) -> Bool {
+  @hebrew.day_number() == @civil.day_number() + if @is_after_sunset { 1 } else { 0 }
 }
 
 pub data Reading {
@@ -33,7 +40,8 @@ pub fn of_hebrew(entry: HebrewEntry) -> Reading {
     result.shape.year == meant_year and every day in result.days {
       day.hebrew.year == meant_year
         and day.hebrew.day == entry.day
-        and day.civil.day_number() == day.hebrew.day_number()
+        and not day.is_after_sunset
+        and day.is_one_day()
     }
   }
 
@@ -43,8 +51,30 @@ pub fn of_hebrew(entry: HebrewEntry) -> Reading {
   }
 
   year = full_year(entry.year)
-  days = possible_dates(year, entry.month, entry.day).map(date => dates(date, date.civil()))
+  days = possible_dates(year, entry.month, entry.day).map(date => dates(date, date.civil(), false))
   Reading { days, shape: calendar.shape(year), is_thousands_supplied: year != entry.year }
+}
+
+pub fn of_civil(entry: CivilEntry) -> Reading {
+  claim if succeeds {
+    result.days is [day]
+      and day.is_after_sunset == entry.is_after_sunset
+      and time.Date.of(entry.year, entry.month, entry.day) == day.civil
+      and HebrewDate.from_civil(day.civil, entry.is_after_sunset) == day.hebrew
+  }
+
+  claim if succeeds {
+    every day in result.days { day.is_one_day() }
+  }
+
+  if time.Year.of(entry.year) is none { fail Problem.out_of_range }
+  civil = time.Date.of(entry.year, entry.month, entry.day) else fail Problem.no_such_day
+  hebrew = HebrewDate.from_civil(civil, entry.is_after_sunset) else fail Problem.out_of_range
+  Reading {
+    days: [dates(hebrew, civil, entry.is_after_sunset)],
+    shape: calendar.shape(hebrew.year),
+    is_thousands_supplied: false,
+  }
 }
 
 // Only Adar I has a thirtieth day.
@@ -98,11 +128,12 @@ fn possible_dates(year: Year, month: Month, day: Int) -> List<HebrewDate> {
   possible
 }
 
-fn dates(hebrew: HebrewDate, civil: time.Date) -> Dates {
+fn dates(hebrew: HebrewDate, civil: time.Date, is_after_sunset: Bool) -> Dates {
   Dates {
     hebrew,
     civil,
+    is_after_sunset,
     hebrew_wording: wording.of_hebrew(hebrew),
-    civil_wording: wording.of_civil(civil),
+    civil_wording: wording.of_civil(civil, is_after_sunset),
   }
 }

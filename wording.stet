@@ -17,10 +17,12 @@ pub fn of_hebrew(date: HebrewDate) -> Wording {
   }
 }
 
-pub fn of_civil(date: time.Date) -> Wording {
+pub fn of_civil(date: time.Date, is_after_sunset: Bool) -> Wording {
+  english_mark = if is_after_sunset { ", after sunset" } else { "" }
+  hebrew_mark = if is_after_sunset { ", אחרי השקיעה" } else { "" }
   year = date.year.zero_pad(4)
   Wording {
-    english: "{date.day} {time.month_names[date.month - 1]} {year}",
-    hebrew: "{date.day} ב{months.civil_in_hebrew[date.month - 1]} {year}",
+    english: "{date.day} {time.month_names[date.month - 1]} {year}{english_mark}",
+    hebrew: "{date.day} ב{months.civil_in_hebrew[date.month - 1]} {year}{hebrew_mark}",
   }
 }
