@@ -15,9 +15,17 @@ pub data HebrewEntry { year: Int, month: Month, day: Int }
 pub data CivilEntry { year: Int, month: Int, day: Int, is_after_sunset: Bool }
 pub type Entry = hebrew(HebrewEntry) | civil(CivilEntry)
 
-pub fn parse(text: Str) -> Entry {
+// How a list writes a civil date such as 3/4/1985. If that's unknown, only a date that can't be
+// read in two ways is accepted. A date that begins with its year is always year, month, day.
+pub type Order = unknown | day_first | month_first
+
+pub fn parse(text: Str, order: Order = :unknown) -> Entry {
   var words = without_fillers(splitting.split(text) else fail Problem.unreadable)
   is_after_sunset = remove_sunset_mark(edit words) == :after
+  if words is [a, b, c] and words.all(word => is_digits(word)) {
+    return :civil(numeric_entry(a, b, c, order, is_after_sunset))
+  }
+
   first = words.first() else fail Problem.incomplete
   fields = if is_digits(first) or numerals.read(first) is not none {
     day_first(words)
@@ -116,6 +124,29 @@ fn hebrew_entry(fields: Fields, month: Month) -> HebrewEntry {
 fn civil_entry(fields: Fields, month: time.Month, is_after_sunset: Bool) -> CivilEntry {
   [year] = fields.year else fail Problem.unreadable
   CivilEntry { year: civil_year(year), month, day: number(fields.day), is_after_sunset }
+}
+
+fn numeric_entry(a: Str, b: Str, c: Str, order: Order, is_after_sunset: Bool) -> CivilEntry {
+  if a.size >= 4 {
+    return CivilEntry { year: civil_year(a), month: number(b), day: number(c), is_after_sunset }
+  }
+
+  year = civil_year(c)
+  (day, month) = day_and_month(number(a), number(b), order)
+  CivilEntry { year, month, day, is_after_sunset }
+}
+
+fn day_and_month(first: Int, second: Int, order: Order) -> (Int, Int) {
+  // Nothing is guessed.
+  claim fails == (order == :unknown and first != second and 1 <= first <= 12 and 1 <= second <= 12)
+
+  match order {
+    :day_first => (first, second)
+    :month_first => (second, first)
+    :unknown if time.Month.of(second) is none => (second, first)
+    :unknown if time.Month.of(first) is none or first == second => (first, second)
+    :unknown => fail Problem.ambiguous_order
+  }
 }
 
 fn civil_year(word: Str) -> Int {

@@ -80,3 +80,13 @@ test "the sunset mark may come last or first, on a civil date only" {
     each("7 Jan 2027 not after sunset", "before sunset 7 Jan 2027 after sunset")
   ) fails :unreadable
 }
+
+test "a date in numbers follows the list's order, or has to be unmistakable" {
+  expect parse("1985-04-03", each(Order.all)) == civil(3, 4, 1985)
+  expect parse("3/4/1985", :day_first) == civil(3, 4, 1985)
+  expect parse("3/4/1985 after sunset", :month_first) == civil(4, 3, 1985, is_after_sunset: true)
+  expect parse("3/4/1985") fails :ambiguous_order
+  expect parse(each("13.4.1985", "4/13/1985")) == civil(13, 4, 1985)
+  expect parse("4/4/1985") == civil(4, 4, 1985)
+  expect parse(each("13/4/85", "85-04-13")) fails :short_year
+}

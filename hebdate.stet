@@ -1,7 +1,7 @@
 // Reads and writes Hebrew calendar dates, for a program in C.
 
 import ./calendar { Year, YearShape }
-import ./entry
+import ./entry { Order }
 import ./problem { Problem }
 import ./reading { Reading }
 
@@ -9,14 +9,14 @@ must not panic
 
 // Reads one entry, which is a single date in UTF-8. It takes bytes and not text, so that an old
 // list in another encoding is refused and doesn't stop the caller.
-export fn read(bytes: [u8]) -> Reading fails Problem {
+export fn read(bytes: [u8], order: Order = :unknown) -> Reading fails Problem {
   claim terminates
   claim if succeeds {
     1 <= result.days.size <= 2 and every day in result.days { day.is_one_day() }
   }
 
   text = bytes.utf8() else fail Problem.not_utf8
-  match entry.parse(text) {
+  match entry.parse(text, order) {
     :hebrew(written) => reading.of_hebrew(written)
     :civil(written) => reading.of_civil(written)
   }

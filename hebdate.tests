@@ -107,3 +107,9 @@ test "all four wordings of every day in a year read back" (year: Year, is_after_
     expect_wording_reads_back(reading.of_civil(written).days[0])
   }
 }
+
+test "a date in numbers isn't swapped to make it fit, or taken for a Hebrew one" {
+  expect read("4/13/1985", :day_first) fails :no_such_day
+  expect read("13/13/1985") fails :no_such_day
+  expect read("15/7/5787") fails :out_of_range
+}
