@@ -8,7 +8,8 @@ import ./reading { Reading }
 must not panic
 
 // Reads one entry, which is a single date in UTF-8. It takes bytes and not text, so that an old
-// list in another encoding is refused and doesn't stop the caller.
+// list in another encoding is refused and doesn't stop the caller. In C, free the result's `ok`
+// with hebdate_drop_Reading.
 export fn read(bytes: [u8], order: Order = :unknown) -> Reading fails Problem {
   claim terminates
   claim if succeeds {

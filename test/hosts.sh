@@ -1,0 +1,23 @@
+#!/bin/sh
+set -e
+# Builds the library for C, and runs the caller's tests. It runs in the package's folder.
+
+stet build --lib c hebdate.stet -o dist/c
+cc -O2 -Wall -Wextra -Werror -iquote dist/c hosts/c/datelist.c dist/c/libhebdate.a -pthread -o dist/datelist
+
+expect_status() {
+  wanted=$1
+  shift
+  status=0
+  "$@" > dist/output.txt || status=$?
+  [ "$status" = "$wanted" ] || { echo "$* ended with $status, not $wanted" >&2; exit 1; }
+}
+
+expect_status 1 dist/datelist < hosts/c/sample.txt
+diff hosts/c/sample.expected dist/output.txt
+
+echo 3/4/1985 | expect_status 0 dist/datelist --day-first
+grep -q '12 Nisan 5745' dist/output.txt
+echo 3/4/1985 | expect_status 0 dist/datelist --month-first
+grep -q '11 Adar 5745' dist/output.txt
+expect_status 2 dist/datelist --sideways < /dev/null
