@@ -113,3 +113,40 @@ test "a date in numbers isn't swapped to make it fit, or taken for a Hebrew one"
   expect read("13/13/1985") fails :no_such_day
   expect read("15/7/5787") fails :out_of_range
 }
+
+// Random text is nearly always refused at its first word, so these entries are built of real parts.
+const days = ["1", "2nd", "15", "30", "31", "א'", "ב'", `ט"ו`, "ל", "Adar", "after sunset 9", ""]
+
+const month_names = [
+  "Adar", "Adar 1", "אדר ב'", "Kislev", "Mar", "Mar Cheshvan", "Feb", "2", "13", "",
+]
+
+const years = [
+  "5784",
+  "785",
+  "2024",
+  "85",
+  `תשפ"ד`,
+  `ה' תשפ"ה`,
+  "ו' אלפים",
+  "1900 after sunset",
+  "ה'",
+  "",
+]
+
+test "whatever a jumbled entry is read as, its wording reads back" {
+  var accepted = 0
+  for day in days {
+    for month in month_names {
+      for year in years {
+        for text in ["{day} {month} {year}", "{month} {day} {year}", "{year} {month} {day}"] {
+          result = read(text) catch _ { continue }
+          for found in result.days { expect_wording_reads_back(found) }
+          accepted += 1
+        }
+      }
+    }
+  }
+
+  expect accepted == 251  // These were checked by eye, so look at any that a change adds or drops.
+}

@@ -3,7 +3,12 @@ set -e
 # Builds the library for C, and runs the caller's tests. It runs in the package's folder.
 
 stet build --lib c hebdate.stet -o dist/c
-cc -O2 -Wall -Wextra -Werror -iquote dist/c hosts/c/datelist.c dist/c/libhebdate.a -pthread -o dist/datelist
+for program in datelist tests; do
+  cc -O2 -Wall -Wextra -Werror -iquote dist/c "hosts/c/$program.c" dist/c/libhebdate.a -pthread \
+    -o "dist/$program"
+done
+
+dist/tests
 
 expect_status() {
   wanted=$1
