@@ -107,6 +107,10 @@ pub data YearShape {
 
 pub fn shape(year: Year) -> YearShape {
   claim result.year == year and result.month_lengths.sum() == result.length
+  claim result.is_leap == is_leap(year) and result.length == year_length(year)
+  claim every month: Month {
+    result.month_lengths[Int(month)] == month_length(year, month)
+  }
 
   month_lengths = arrays.map(Month.all, month => month_length(year, month))
   YearShape { year, is_leap: is_leap(year), length: year_length(year), month_lengths }

@@ -36,6 +36,11 @@ pub data Reading {
 pub fn of_hebrew(entry: HebrewEntry) -> Reading {
   spec meant_year = if entry.year <= 999 { 5000 + entry.year } else { entry.year }
 
+  claim succeeds
+    == (entry.year >= 100
+      and Year.of(meant_year) is some(year)
+      and has_date(year, entry.month, entry.day))
+  claim if succeeds { result.is_thousands_supplied == (entry.year <= 999) }
   claim if succeeds {
     result.shape.year == meant_year and every day in result.days {
       day.hebrew.year == meant_year
@@ -47,7 +52,7 @@ pub fn of_hebrew(entry: HebrewEntry) -> Reading {
 
   claim if succeeds {
     result.days.map(day => day.hebrew.month)
-      == months_meant(result.shape.is_leap, entry.month, entry.day)
+      == months_meant(calendar.is_leap(result.shape.year), entry.month, entry.day)
   }
 
   year = full_year(entry.year)
@@ -56,6 +61,9 @@ pub fn of_hebrew(entry: HebrewEntry) -> Reading {
 }
 
 pub fn of_civil(entry: CivilEntry) -> Reading {
+  claim succeeds
+    == (time.Date.of(entry.year, entry.month, entry.day) is some(date)
+      and HebrewDate.from_civil(date, entry.is_after_sunset) is not none)
   claim if succeeds {
     result.days is [day]
       and day.is_after_sunset == entry.is_after_sunset
@@ -75,6 +83,11 @@ pub fn of_civil(entry: CivilEntry) -> Reading {
     shape: calendar.shape(hebrew.year),
     is_thousands_supplied: false,
   }
+}
+
+spec fn has_date(year: Year, month: Month, day: Int) -> Bool {
+  is_either_adar = month == :adar and calendar.is_leap(year)
+  1 <= day <= calendar.month_length(year, if is_either_adar { :adar_1 } else { month })
 }
 
 // Only Adar I has a thirtieth day.
@@ -100,13 +113,7 @@ fn full_year(written: Int) -> Year {
 }
 
 fn possible_dates(year: Year, month: Month, day: Int) -> List<HebrewDate> {
-  spec longest = if month == :adar and calendar.is_leap(year) {
-    30
-  } else {
-    calendar.month_length(year, month)
-  }
-
-  claim succeeds == (1 <= day <= longest)
+  claim succeeds == has_date(year, month, day)
   claim if succeeds {
     every date in result { date.year == year and date.day == day }
   }
