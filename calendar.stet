@@ -170,6 +170,7 @@ fn year_of(number: Int) -> Year {
 
   var low: Year = first_year, high: Year = last_year
   while low < high {
+    // The day is in one of the years from low to high.
     invariant low <= high and new_year(low) <= number < new_year(high + 1)
 
     middle = (low + high + 1) / 2
@@ -199,12 +200,11 @@ pub fn HebrewDate.from_civil(civil: time.Date, is_after_sunset: Bool) -> HebrewD
 pub proof fn each_day_has_one_date(a: HebrewDate, b: HebrewDate) {
   claim if a.day_number() == b.day_number() { a == b }
 
+  // Dates in different years can't share a day, and nor can dates in different months of one year.
   is_within_its_year(a)
   is_within_its_year(b)
   months_do_not_overlap(a.year, a.month, b.month)
   months_do_not_overlap(a.year, b.month, a.month)
-  prove if a.year < b.year { new_year(a.year + 1) <= new_year(b.year) }
-  prove if b.year < a.year { new_year(b.year + 1) <= new_year(a.year) }
 }
 
 proof fn is_within_its_year(date: HebrewDate) {
