@@ -3,7 +3,6 @@
 // A day number counts days from 1 January 1970, as `time.Date` does. A Hebrew day begins at sunset,
 // and has the number of the civil day that it shares its daylight with.
 
-import arrays
 import time
 
 must not panic
@@ -112,7 +111,8 @@ pub fn shape(year: Year) -> YearShape {
     result.month_lengths[Int(month)] == month_length(year, month)
   }
 
-  month_lengths = arrays.map(Month.all, month => month_length(year, month))
+  var month_lengths: [MonthLength; 14] = [0; 14]
+  for at, month in Month.all { month_lengths[at] = month_length(year, month) }
   YearShape { year, is_leap: is_leap(year), length: year_length(year), month_lengths }
 }
 
