@@ -48,6 +48,8 @@ test "nothing in an entry is skipped to make it a date" {
   expect parse("14 15 Nisan 5787") fails :unknown_month
   text = each(
     "15 Nisan 5787?",
+    "99999999999999999999 Nisan 5787",
+    "7 Jan 2027 around sunset",
     "about 15 Nisan 5787",
     "15 Nisan 5787 or 5788",
     "14 Adar III 5787",

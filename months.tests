@@ -6,6 +6,7 @@ test month_in {
   "TISHRI"      => :hebrew(:tishrei)
   "Mar-Ḥeshvan" => :hebrew(:cheshvan)
   "במרחשון"     => :hebrew(:cheshvan)
+  "Ṭebeth"      => :hebrew(:tevet)
   "Teves"       => :hebrew(:tevet)
   "Sh'vat"      => :hebrew(:shevat)
   "Adar Aleph"  => :hebrew(:adar_1)

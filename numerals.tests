@@ -73,3 +73,16 @@ test "every numeral and every year reads back" {
   for number in 1..=999 { expect read(write(number)) == number }
   for year in calendar.first_year..=calendar.last_year { expect year_in(write_year(year)) == year }
 }
+
+test "a reordered year has the value of its letters" {
+  word = each("תער", "עתר", "תערב", "עדרת", "עזרת", "עטרת", "פרת", "תרחצ", "תשדמ")
+  expect read(word)
+    == word.char_list().sum(symbol => Letter.all.filter(letter => letter.symbol == symbol)[0].value)
+}
+
+test "a year may end in a final letter" {
+  expect ["תשך", "תשם", "תשן", "תשף", "תשץ"]
+      .filter_map(word => read(word))
+      .map(number => Int(number))
+    == [720, 740, 750, 780, 790]
+}
