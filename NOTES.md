@@ -1,11 +1,39 @@
 # Notes
 
+## Open questions
+- **Are any of the civil dates Julian?** Records from the Russian Empire often are, and would be 12 or
+  13 days out. All civil dates are taken as Gregorian, even before 1582.
+- **Should 30 Adar in a leap year give both months?** The spec says that Adar alone does, but Adar II
+  has 29 days. Only Adar I is returned.
+- **What does a year such as 87 or פ"ז mean?** Supplying only the thousands would give 5087, which is
+  1327, where the writer probably meant 5787. A year below 100 is refused.
+- **Do the lists have dates with no year?** They're refused, since there's no year to check them
+  against and no civil date to give.
+
 ## Rules that must always hold
 1. The Hebrew date and the civil date that I get back are the same day.
 2. I never get a date that its year doesn't have, such as 30 Kislev in a short year. It's refused,
    and not moved to a day nearby.
-3. If I write only "Adar" in a leap year, I get both possible months, and nobody chooses for me.
+3. If I write only "Adar" in a leap year, I get each month that has that day, and nobody chooses for me.
 4. A civil date that I mark as after sunset gives the next Hebrew day.
 5. Fifteen and sixteen are always written as nine plus six and nine plus seven, in days and in years.
 6. The wording that I get back can be read in again, and gives the same date.
 7. No entry, however garbled, stops the office program.
+
+## Other rules
+- No number is a year in both calendars' ranges, so "15 Nisan 2027" and "15 Mar 5787" are refused.
+- A civil year needs four digits, and a civil day has to be in digits.
+- A Hebrew entry gets the civil date of its daylight, and not of the evening before.
+- A civil entry that's marked as after sunset keeps its civil date, and its wording keeps the mark.
+- The mark is "after sunset" or "after sundown", or the Hebrew, at the start or the end. "Before
+  sunset" changes nothing. "Evening", "night" and a time of day are refused.
+- A Hebrew date that's marked as after sunset is refused, since either of two evenings may be meant.
+- Adar I and Adar II are refused in a year that has one Adar.
+- With the month first, the day has to be in digits. "Adar 2 5784" is the second day of Adar.
+- A date that's all numbers is civil. If the caller gives an order, a date that doesn't fit it is
+  refused and not swapped. One that begins with its year is always year, month, day.
+- An entry is one date. A weekday, a name, a second date or a question mark makes it unreadable.
+- A numeral's letters go from largest to smallest. Ten plus five or six, and some customary
+  reorderings such as תשד"מ and ח"י, are read too, and are written back in the regular form.
+- Hebrew wording always has the thousands, uses the true geresh and gershayim, and has no final
+  letters in its numerals.
