@@ -1,3 +1,4 @@
+import ./spellings
 import ./words
 
 fn month_in(text: Str) -> AnyMonth? { named(try words.split(text)) }
@@ -33,4 +34,31 @@ test "each name that's written is read as its own month" {
     expect month_in(time.month_names[month - 1][..3]) == :civil(month)
     expect month_in("ב{civil_in_hebrew[month - 1]}") == :civil(month)
   }
+}
+
+test "every spelling is read as its own month, alone or after the Hebrew for in or of" {
+  prefix = each("", "ב", "ל")
+  for month in Month.all {
+    for name in spellings.of_hebrew(month) {
+      expect (name, month_in(prefix + name)) == (name, :hebrew(month))
+    }
+  }
+
+  for month in 1..=12 {
+    for name in spellings.of_civil(month) {
+      expect (name, month_in(prefix + name)) == (name, :civil(month))
+    }
+  }
+}
+
+test "a part of a longer name goes with its own month only" {
+  for month in Month.all {
+    for name in spellings.of_hebrew(month) {
+      if month != :cheshvan { expect month_in("Mar {name}") is none }
+      if month != :av { expect month_in("Menachem {name}") is none }
+      if month != :adar { expect month_in("{name} II") is none }
+    }
+  }
+
+  expect month_in(each("Menachem", "מר", "Sheni", "II", "ב", "בבניסן")) is none
 }
