@@ -7,6 +7,7 @@
 #include <string.h>
 #include <time.h>
 #include "hebdate.h"
+#include "plain_wording.h"
 
 static hebdate_ReadingOrProblem read_bytes(const char *data, size_t size) {
   hebdate_Bytes bytes = {.data = (const uint8_t *)data, .size = size};
@@ -45,12 +46,50 @@ static void test_fields(void) {
   assert(!hebdate_year_shape(hebdate_last_year + 1).is_some);
 }
 
-static void expect_reads_as(hebdate_Text text, hebdate_HebrewDate date) {
+static bool is_same_date(hebdate_HebrewDate a, hebdate_HebrewDate b) {
+  return a.year == b.year && a.month == b.month && a.day == b.day;
+}
+
+// Expects a wording to be just this text, and to be read back as its date.
+static void expect_wording(hebdate_Text text, const char *wanted, hebdate_HebrewDate date) {
+  if (text.size != strlen(wanted) || memcmp(text.data, wanted, text.size) != 0) {
+    fprintf(stderr, "worded as %.*s, not %s\n", (int)text.size, text.data, wanted);
+    exit(1);
+  }
+
   hebdate_Reading reading = accepted(text.data, text.size);
-  assert(reading.days.size == 1);
-  hebdate_HebrewDate found = reading.days.data[0].hebrew;
-  assert(found.year == date.year && found.month == date.month && found.day == date.day);
+  assert(reading.days.size == 1 && is_same_date(reading.days.data[0].hebrew, date));
+  assert(!reading.is_thousands_supplied && reading.shape.year == date.year);
   hebdate_drop_Reading(&reading);
+}
+
+static void expect_hebrew_wording(const hebdate_Dates *dates) {
+  PlainWording plain = plain_hebrew_wording(dates->hebrew);
+  expect_wording(dates->hebrew_wording.english, plain.english, dates->hebrew);
+  expect_wording(dates->hebrew_wording.hebrew, plain.hebrew, dates->hebrew);
+}
+
+static void expect_civil_wording(const hebdate_Dates *dates) {
+  PlainWording plain = plain_civil_wording(dates->civil, dates->is_after_sunset);
+  expect_wording(dates->civil_wording.english, plain.english, dates->hebrew);
+  expect_wording(dates->civil_wording.hebrew, plain.hebrew, dates->hebrew);
+}
+
+// Reads the date that the C library's civil calendar gives for a day since 1970.
+static hebdate_Reading read_day(time_t day, bool is_after_sunset) {
+  time_t noon = day * 86400 + 43200;
+  struct tm civil;
+  assert(gmtime_r(&noon, &civil));
+  int year = civil.tm_year + 1900, month = civil.tm_mon + 1;
+  char entry[60];
+  int size = snprintf(entry, sizeof entry, "%04d-%02d-%02d%s", year, month, civil.tm_mday,
+                      is_after_sunset ? " after sunset" : "");
+
+  hebdate_Reading reading = accepted(entry, (size_t)size);
+  assert(reading.days.size == 1 && reading.days.data[0].is_after_sunset == is_after_sunset);
+  hebdate_Date found = reading.days.data[0].civil;
+  assert(found.year == year && found.month == month && found.day == civil.tm_mday);
+  return reading;
 }
 
 // The FNV-1a hash of every day's date, as in "1 Tishrei 40002 Tishrei 4000...". It was taken from
@@ -62,25 +101,19 @@ static uint64_t add_to_hash(uint64_t hash, hebdate_Text text) {
   return hash;
 }
 
-// Goes through every day from 1 Tishrei 4000 to 29 Elul 6999, by the C library's civil calendar.
+// Goes through every day from 1 Tishrei 4000 to 29 Elul 6999, and the evening that begins it.
 static void test_every_day(void) {
   uint64_t hash = 0xcbf29ce484222325;
   for (time_t day = -631977; day <= 463754; day++) {
-    time_t noon = day * 86400 + 43200;
-    struct tm civil;
-    assert(gmtime_r(&noon, &civil));
-    char entry[40];
-    int size = snprintf(entry, sizeof entry, "%04d-%02d-%02d", civil.tm_year + 1900,
-                        civil.tm_mon + 1, civil.tm_mday);
-
-    hebdate_Reading reading = accepted(entry, (size_t)size);
-    const hebdate_Dates *dates = &reading.days.data[0];
+    hebdate_Reading daytime = read_day(day, false), evening = read_day(day - 1, true);
+    const hebdate_Dates *dates = &daytime.days.data[0];
     hash = add_to_hash(hash, dates->hebrew_wording.english);
-    expect_reads_as(dates->hebrew_wording.english, dates->hebrew);
-    expect_reads_as(dates->hebrew_wording.hebrew, dates->hebrew);
-    expect_reads_as(dates->civil_wording.english, dates->hebrew);
-    expect_reads_as(dates->civil_wording.hebrew, dates->hebrew);
-    hebdate_drop_Reading(&reading);
+    assert(is_same_date(evening.days.data[0].hebrew, dates->hebrew));
+    expect_hebrew_wording(dates);
+    expect_civil_wording(dates);
+    expect_civil_wording(&evening.days.data[0]);
+    hebdate_drop_Reading(&daytime);
+    hebdate_drop_Reading(&evening);
   }
 
   assert(hash == icu_hash);
