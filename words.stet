@@ -28,13 +28,20 @@ table plain_lower_case(symbol: Char) -> Char {
   else       => symbol.lower_ascii()
 }
 
+// The most letters, digits and marks in an entry. The wordiest date has about 50. Words take many
+// times the memory of their text, so with no limit a huge entry could use up the caller's.
+pub const max_symbols = 200
+
 // Each word is all digits, all lower-case Latin letters, or Hebrew letters with their marks.
-// Returns none for any other character, since one such as "?" may change what the entry means.
+// Returns none for any other character, since one such as "?" may change what the entry means, and
+// for too many symbols. Separators and vowel points aren't kept, and so aren't counted.
 pub fn split(text: Str) -> List<Text>? {
-  var words = List<Text>(), word = "", word_kind = Kind.separator
+  var words = List<Text>(), word = "", word_kind = Kind.separator, symbols = 0
   for typed in text.chars {
     symbol = plain_lower_case(typed)
     kind = try kind_of(symbol)
+    if kind is not :separator | :ignored { symbols += 1 }
+    if symbols > max_symbols { return none }
     match kind {
       :ignored => {}
       :single_mark if word_kind == :hebrew => word.add(geresh)

@@ -15,3 +15,9 @@ test joined {
   "15 Nisan 5787?"          => none
   "15\u{0}Nisan"            => none
 }
+
+test "an entry may have 200 symbols, and any amount of padding" {
+  piece = each("a", "1", "א", "a ", "בְּ", "1     -")
+  expect split(piece.repeat(200)) is not none
+  expect split(piece.repeat(201)) is none
+}

@@ -119,29 +119,52 @@ static void test_every_day(void) {
   assert(hash == icu_hash);
 }
 
-// Expects an entry of a start and a million repeats of a piece to be refused.
-static void expect_long_refused(const char *start, const char *piece, hebdate_Problem problem) {
+// Reads an entry of a start, a million repeats of a piece, and an end. The call has to return with
+// the library's memory held to 64 KB, and leave none of it behind. Returns the problem, or ACCEPTED.
+enum { ACCEPTED = -1 };
+static int read_long(const char *start, const char *piece, const char *end) {
   enum { REPEATS = 1000000 };
-  char *entry = malloc(strlen(start) + strlen(piece) * REPEATS + 1);
+  char *entry = malloc(strlen(start) + strlen(piece) * REPEATS + strlen(end) + 1);
   assert(entry);
-  char *end = stpcpy(entry, start);
-  for (int i = 0; i < REPEATS; i++) end = stpcpy(end, piece);
-  expect_refused(entry, (size_t)(end - entry), problem);
+  char *at = stpcpy(entry, start);
+  for (int i = 0; i < REPEATS; i++) at = stpcpy(at, piece);
+  strcpy(at, end);
+
+  hebdate_Heap heap = {.limit = 64 * 1024};
+  hebdate_ReadingOrProblem result;
+  assert(hebdate_TRY(&heap, result = read_bytes(entry, strlen(entry))) == hebdate_RETURNED);
+  bool is_accepted = result.kind == hebdate_ReadingOrProblem_ok;
+  if (is_accepted) assert(hebdate_TRY(&heap, hebdate_drop_Reading(&result.ok)) == hebdate_RETURNED);
+  assert(heap.size == 0);
   free(entry);
+  return is_accepted ? ACCEPTED : result.failed;
 }
 
 static void test_bad_input(void) {
   expect_refused(NULL, 0, hebdate_Problem_incomplete);
   expect_refused("\xe8\xe5 \xe0\xe1", 5, hebdate_Problem_not_utf8);
   expect_refused("1 Av 5787\0", 10, hebdate_Problem_unreadable);
-  expect_long_refused("1 Av ", "9", hebdate_Problem_unreadable);
-  expect_long_refused("1 Av ", "ת", hebdate_Problem_unreadable);
-  expect_long_refused("", "Adar 1 ", hebdate_Problem_unreadable);
-  expect_long_refused("", " ", hebdate_Problem_incomplete);
+}
+
+static void test_long_entries(void) {
+  assert(read_long("1 Av ", "9", "") == hebdate_Problem_unreadable);
+  assert(read_long("1 Av ", "ת", "") == hebdate_Problem_unreadable);
+  assert(read_long("1 Av ת", "'", "") == hebdate_Problem_unreadable);
+  assert(read_long("1 Av ת", "\"", "") == hebdate_Problem_unreadable);
+  assert(read_long("", "Adar 1 ", "") == hebdate_Problem_unreadable);
+  assert(read_long("", "a a a a ", "") == hebdate_Problem_unreadable);
+  assert(read_long("", "a1", "") == hebdate_Problem_unreadable);
+  assert(read_long("", " ", "") == hebdate_Problem_incomplete);
+  assert(read_long("", "a ", "\xe8") == hebdate_Problem_not_utf8);
+
+  // Padding takes no memory, so there can be any amount of it.
+  assert(read_long("14 Adar", " ", "5784") == ACCEPTED);
+  assert(read_long("14 Adar 5784", "\u200f", "") == ACCEPTED);
 }
 
 int main(void) {
   test_fields();
   test_every_day();
   test_bad_input();
+  test_long_entries();
 }
