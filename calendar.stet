@@ -104,12 +104,16 @@ pub data YearShape {
   month_lengths: [MonthLength; 14],
 }
 
+pub spec fn YearShape.is_of(self, year: Year) -> Bool {
+  @year == year
+    and @is_leap == is_leap(year)
+    and @length == year_length(year)
+    and every month: Month { @month_lengths[Int(month)] == month_length(year, month) }
+}
+
 pub fn shape(year: Year) -> YearShape {
-  claim result.year == year and result.month_lengths.sum() == result.length
-  claim result.is_leap == is_leap(year) and result.length == year_length(year)
-  claim every month: Month {
-    result.month_lengths[Int(month)] == month_length(year, month)
-  }
+  claim result.is_of(year)
+  claim result.month_lengths.sum() == result.length
 
   var month_lengths: [MonthLength; 14] = [0; 14]
   for at, month in Month.all { month_lengths[at] = month_length(year, month) }

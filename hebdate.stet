@@ -16,6 +16,16 @@ export fn read(bytes: [u8], order: Order = :unknown) -> Reading fails Problem {
     1 <= result.days.size <= 2 and every day in result.days { day.is_one_day() }
   }
 
+  claim if succeeds { result.is_consistent() }
+
+  // Whatever date is found in the text, it's accepted exactly if it's real, and it's what comes
+  // back.
+  claim if bytes.utf8() is some(utf8) and entry.parse(utf8, order) returns found {
+    succeeds == reading.is_real(found) and if succeeds { result.is_of(found) }
+  } else {
+    fails
+  }
+
   text = bytes.utf8() else fail Problem.not_utf8
   match entry.parse(text, order) {
     :hebrew(written) => reading.of_hebrew(written)
@@ -27,4 +37,9 @@ export fn read(bytes: [u8], order: Order = :unknown) -> Reading fails Problem {
 export fn explain(problem: Problem) -> Str { problem.message }
 
 // Returns a year's month lengths and whether it has a leap month, or none if it's out of range.
-export fn year_shape(year: Int) -> YearShape? { calendar.shape(try Year.of(year)) }
+export fn year_shape(year: Int) -> YearShape? {
+  claim (result is not none) == (4000 <= year <= 6999)
+  claim if result is some(shape) { shape.is_of(year) }
+
+  calendar.shape(try Year.of(year))
+}

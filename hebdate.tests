@@ -24,6 +24,9 @@ test "thousands are supplied only where they were left out" {
   expect in_english("5 Iyar 708") == "5 Iyar 5708 = 14 May 1948"
   expect in_english(`כ' טבת ד'תתקס"ה`) == "20 Tevet 4965 = 20 December 1204"
   expect not read("5 Iyar 5708").is_thousands_supplied
+  expect not read(
+    each("14 May 1948", "1948-05-14 after sunset", "14 May 0708")
+  ).is_thousands_supplied
   expect read(each("5 Iyar 87", `ה' אייר פ"ז`, "5 Iyar 0")) fails :short_year
   expect read(each("5 Iyar 1948", "29 Elul 3999", "1 Tishrei 7000")) fails :out_of_range
 }

@@ -2,7 +2,7 @@
 
 import time
 import ./calendar { HebrewDate, Month, Year, YearShape }
-import ./entry { CivilEntry, HebrewEntry }
+import ./entry { CivilEntry, Entry, HebrewEntry }
 import ./problem { Problem }
 import ./wording { Wording }
 
@@ -33,26 +33,51 @@ pub data Reading {
   is_thousands_supplied: Bool,
 }
 
-pub fn of_hebrew(entry: HebrewEntry) -> Reading {
-  spec meant_year = if entry.year <= 999 { 5000 + entry.year } else { entry.year }
-
-  claim succeeds
-    == (entry.year >= 100
-      and Year.of(meant_year) is some(year)
-      and has_date(year, entry.month, entry.day))
-  claim if succeeds { result.is_thousands_supplied == (entry.year <= 999) }
-  claim if succeeds {
-    result.shape.year == meant_year and every day in result.days {
-      day.hebrew.year == meant_year
-        and day.hebrew.day == entry.day
-        and not day.is_after_sunset
-        and day.is_one_day()
-    }
+// Each wording is of the date beside it, and the shape is of that date's year.
+pub spec fn Reading.is_consistent(self) -> Bool {
+  every day in @days {
+    @shape.is_of(day.hebrew.year)
+      and day.hebrew_wording == wording.of_hebrew(day.hebrew)
+      and day.civil_wording == wording.of_civil(day.civil, day.is_after_sunset)
   }
+}
 
+// The entry's year is in range, and has that date.
+pub spec fn is_real(entry: Entry) -> Bool {
+  match entry {
+    :hebrew(written) => written.year >= 100
+      and Year.of(year_meant(written.year)) is some(year)
+      and has_date(year, written.month, written.day)
+    :civil(written) => time.Date.of(written.year, written.month, written.day) is some(date)
+      and HebrewDate.from_civil(date, written.is_after_sunset) is not none
+  }
+}
+
+// These are just the days that the entry may mean.
+pub spec fn Reading.is_of(self, entry: Entry) -> Bool {
+  match entry {
+    :hebrew(written) => @is_thousands_supplied == (written.year <= 999)
+      and @shape.year == year_meant(written.year)
+      and @days.map(day => day.hebrew.month)
+        == months_meant(calendar.is_leap(@shape.year), written.month, written.day)
+      and every day in @days {
+        day.hebrew.year == year_meant(written.year)
+          and day.hebrew.day == written.day
+          and not day.is_after_sunset
+      }
+    :civil(written) => not @is_thousands_supplied
+      and @days is [day]
+      and day.is_after_sunset == written.is_after_sunset
+      and time.Date.of(written.year, written.month, written.day) == day.civil
+      and HebrewDate.from_civil(day.civil, written.is_after_sunset) == day.hebrew
+  }
+}
+
+pub fn of_hebrew(entry: HebrewEntry) -> Reading {
+  claim succeeds == is_real(:hebrew(entry))
+  claim if succeeds { result.is_of(:hebrew(entry)) and result.is_consistent() }
   claim if succeeds {
-    result.days.map(day => day.hebrew.month)
-      == months_meant(calendar.is_leap(result.shape.year), entry.month, entry.day)
+    every day in result.days { day.is_one_day() }
   }
 
   year = full_year(entry.year)
@@ -61,16 +86,8 @@ pub fn of_hebrew(entry: HebrewEntry) -> Reading {
 }
 
 pub fn of_civil(entry: CivilEntry) -> Reading {
-  claim succeeds
-    == (time.Date.of(entry.year, entry.month, entry.day) is some(date)
-      and HebrewDate.from_civil(date, entry.is_after_sunset) is not none)
-  claim if succeeds {
-    result.days is [day]
-      and day.is_after_sunset == entry.is_after_sunset
-      and time.Date.of(entry.year, entry.month, entry.day) == day.civil
-      and HebrewDate.from_civil(day.civil, entry.is_after_sunset) == day.hebrew
-  }
-
+  claim succeeds == is_real(:civil(entry))
+  claim if succeeds { result.is_of(:civil(entry)) and result.is_consistent() }
   claim if succeeds {
     every day in result.days { day.is_one_day() }
   }
@@ -83,6 +100,10 @@ pub fn of_civil(entry: CivilEntry) -> Reading {
     shape: calendar.shape(hebrew.year),
     is_thousands_supplied: false,
   }
+}
+
+spec fn year_meant(written: Int) -> Int {
+  if written <= 999 { 5000 + written } else { written }
 }
 
 spec fn has_date(year: Year, month: Month, day: Int) -> Bool {
