@@ -1,7 +1,9 @@
-// Laws of the calendar that compare several calls.
+// Laws that compare several calls, and harms that reading an entry must never do.
 
 import time
 import ./calendar { HebrewDate, Month, Year }
+import ./entry { CivilEntry, Order }
+import ./hebdate
 
 // No two dates share a civil day, and none is left without one.
 pub proof fn a_date_converts_back(date: HebrewDate) {
@@ -74,4 +76,58 @@ pub proof fn sunset_begins_the_next_day(civil: time.Date) {
 // The postponements exist so that this never happens.
 pub proof fn yom_kippur_is_never_next_to_shabbat(year: Year) {
   claim HebrewDate { year, month: :tishrei, day: 10 }.civil().weekday() is not 5 | 7
+}
+
+// A month that the year has is whole, so none of its first 29 days is ever refused.
+pub proof fn months_have_29_or_30_days(year: Year, month: Month) {
+  spec is_missing = if calendar.is_leap(year) { month == :adar } else { month is :adar_1 | :adar_2 }
+
+  claim if is_missing {
+    calendar.month_length(year, month) == 0
+  } else {
+    calendar.month_length(year, month) is 29 | 30
+  }
+}
+
+// Whatever comes back is on the day that was written, in a month of the name that was written.
+pub proof fn a_hebrew_date_is_never_moved(text: Str, order: Order) {
+  claim if entry.parse(text, order) returns :hebrew(written)
+      and hebdate.read(text, order) returns reading {
+    every day in reading.days {
+      day.hebrew.day == written.day
+        and day.hebrew.year % 1000 == written.year % 1000
+        and (day.hebrew.month == written.month
+          or (written.month == :adar and day.hebrew.month is :adar_1 | :adar_2))
+    }
+  }
+}
+
+// Either Adar that has the day comes back, so nobody chooses for the writer.
+pub proof fn no_adar_is_left_out(text: Str, order: Order, date: HebrewDate) {
+  require date.month is :adar | :adar_1 | :adar_2
+
+  claim if entry.parse(text, order) returns :hebrew(written)
+      and written.month == :adar
+      and written.day == date.day
+      and (written.year == date.year
+        or (100 <= written.year <= 999 and written.year + 5000 == date.year)) {
+    hebdate.read(text, order) returns reading and any day in reading.days { day.hebrew == date }
+  }
+}
+
+// Two entries that differ only in the mark give one civil date, and Hebrew dates a day apart.
+pub proof fn the_sunset_mark_gives_the_next_day(plain: Str, marked: Str, order: Order) {
+  claim if entry.parse(plain, order) returns :civil(written)
+      and not written.is_after_sunset
+      and entry.parse(marked, order) returns :civil(later)
+      and later == CivilEntry { ..written, is_after_sunset: true }
+      and hebdate.read(plain, order) returns daytime
+      and hebdate.read(marked, order) returns evening {
+    evening.days[0].civil == daytime.days[0].civil
+      and evening.days[0].hebrew == day_after(daytime.days[0].hebrew)
+  }
+
+  if hebdate.read(plain, order) returns daytime {
+    sunset_begins_the_next_day(daytime.days[0].civil)
+  }
 }
