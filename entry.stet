@@ -30,7 +30,7 @@ pub fn parse(text: Str, order: Order = :unknown) -> Entry {
   fields = if is_digits(first) or numerals.read(first) is not none {
     day_first(words)
   } else {
-    month_first(words)
+    month_first(words, text)
   }
 
   match fields.month {
@@ -83,18 +83,33 @@ data Fields { day: Text, month: AnyMonth, year: List<Text> }
 
 // As in "15 Nisan 5787".
 fn day_first(words: [Text]) -> Fields {
-  [day, _, ..] = words else fail Problem.incomplete
+  [day, next, ..] = words else fail Problem.incomplete
   (month, year) = leading_month(words[1..]) else fail Problem.unknown_month
+  if may_be_more_of_the_day(day, next) { fail Problem.unreadable }
   if year.is_empty() { fail Problem.incomplete }
   Fields { day, month, year }
 }
 
+// The letters for 2 and 30 also mean "in" and "of", and so pass for the start of a month's name.
+// With a mark they're numbers. With none, they may still end a bare day, or be the day after it.
+fn may_be_more_of_the_day(day: Str, next: Str) -> Bool {
+  value = numerals.read(next) else return false
+  if numerals.has_marks(next) { return true }
+  not numerals.has_marks(day)
+    and (numerals.read(day + next) is not none or numerals.read(day) == value - 1)
+}
+
 // As in "Nisan 15, 5787". The day has to be in digits, or the letter that says which Adar it is
 // could be taken for a missing day.
-fn month_first(words: [Text]) -> Fields {
+fn month_first(words: [Text], text: Str) -> Fields {
   if words.size >= 3
       and is_digits(words[words.size - 2])
       and months.named(words[..words.size - 2]) is some(month) {
+    // "Adar 1-2" may be two days, and not the second day of Adar I.
+    if is_digits(words[words.size - 3]) and splitting.is_first_number_joined(text) {
+      fail Problem.unreadable
+    }
+
     return Fields { day: words[words.size - 2], month, year: words.last_items(1) }
   }
 

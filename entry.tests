@@ -92,3 +92,32 @@ test "a date in numbers follows the list's order, or has to be unmistakable" {
   expect parse("4/4/1985") == civil(4, 4, 1985)
   expect parse(each("13/4/85", "85-04-13")) fails :short_year
 }
+
+// The letters for 2 and 30 are also the words for "in" and "of", and were once dropped as those.
+test "a second day in letters isn't taken for a part of the month's name" {
+  text = each(
+    `א'-ב' תשרי תשפ"ז`,  // The first and the second.
+    `א-ב תשרי תשפז`,
+    `כ"ט-ל' ניסן תשפ"ז`,
+    `כט-ל ניסן תשפז`,
+    `ה' ב' ניסן תשפ"ז`,  // Thursday the second.
+    `7 ב' ינואר 2027`,
+    `כ ב אדר תשפה`,  // The twenty-second, with a space for its mark.
+    `י.ב. אדר תשפה`,
+  )
+  expect parse(text) fails :unreadable
+}
+
+test "in or of may stand apart from the month where it can't be a day" {
+  expect parse(each(`ט"ו ב-ניסן תשפז`, `טו ב ניסן תשפז`, "15 ל-Nisan 787"))
+    == hebrew(15, :nisan, 787)
+  expect parse(each(`כ' ב-ניסן תשפז`, `כ בניסן תשפז`, "20 ב ניסן 787")) == hebrew(20, :nisan, 787)
+  expect parse(each(`א' ב-ניסן תשפז`, "1 ב ניסן 787")) == hebrew(1, :nisan, 787)
+}
+
+test "two days of Adar aren't taken for which Adar it is and a day" {
+  text = each("Adar 1-2, 5784", "Adar 2\u{2013}3, 5784", "Adar 1st - 2nd, 5784", "Adar 1/2 5784")
+  expect parse(text) fails :unreadable
+  expect parse(each("Adar 1 2, 5784", "Adar-1 2-5784", "Adar I-2-5784")) == hebrew(2, :adar_1, 5784)
+  expect parse("Adar-2-5784") == hebrew(2, :adar, 5784)
+}

@@ -100,6 +100,8 @@ table without_final_form(symbol: Char) -> Char {
   else => symbol
 }
 
+pub fn has_marks(word: Str) -> Bool { word.contains(geresh) or word.contains(gershayim) }
+
 pub fn without_marks(word: Str) -> Text { word.replace(geresh, "").replace(gershayim, "") }
 
 // Reads a numeral below 1000, with or without its marks.

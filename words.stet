@@ -5,22 +5,22 @@ import ./numerals { geresh, gershayim }
 
 must not panic
 
-type Kind = digit | latin | hebrew | single_mark | double_mark | ignored | separator
+type Kind = digit | latin | hebrew | single_mark | double_mark | ignored | separator | dash
 
 table kind_of(symbol: Char) -> Kind? {
-  '0'..='9'                                    => :digit
-  'a'..='z'                                    => :latin
-  'א'..='ת'                                    => :hebrew
+  '0'..='9' => :digit
+  'a'..='z' => :latin
+  'א'..='ת' => :hebrew
   '\'' or '`' or '\u{05f3}' or '\u{2018}' or '\u{2019}' => :single_mark
   '"' or '\u{05f4}' or '\u{201c}' or '\u{201d}' => :double_mark
   // Hebrew vowel points, and the dot under a transliterated letter.
   '\u{05b0}'..='\u{05bd}' or '\u{05bf}' or '\u{05c1}' or '\u{05c2}' or '\u{05c7}' or '\u{0323}' => :ignored
   // Marks of direction, and the byte-order mark.
   '\u{200e}' or '\u{200f}' or '\u{202a}'..='\u{202e}' or '\u{2066}'..='\u{2069}' or '\u{feff}' => :ignored
-  ' ' or '\t' or '\r' or '\n' or '\u{00a0}' or ',' or '.' or '/' or '(' or ')' => :separator
-  // Hyphens and dashes, including the Hebrew maqaf.
-  '-' or '\u{05be}' or '\u{2010}'..='\u{2014}' => :separator
-  else                                         => none
+  ' ' or '\t' or '\r' or '\n' or '\u{00a0}' or ',' or '.' or '(' or ')' => :separator
+  // The slash, hyphens and dashes, including the Hebrew maqaf.
+  '/' or '-' or '\u{05be}' or '\u{2010}'..='\u{2014}' => :dash
+  else      => none
 }
 
 table plain_lower_case(symbol: Char) -> Char {
@@ -52,14 +52,14 @@ pub fn split(text: Str) -> List<Text>? {
 
     symbol = plain_lower_case(typed)
     kind = try kind_of(symbol)
-    if kind is not :separator | :ignored { symbols += 1 }
+    if kind is not :separator | :dash | :ignored { symbols += 1 }
     if symbols > max_symbols { return none }
     match kind {
       :ignored => {}
       :single_mark if word_kind == :hebrew => word.add(geresh)
       :double_mark if word_kind == :hebrew => word.add(gershayim)
       :single_mark if word_kind == :latin => {}  // As in Sh'vat.
-      :single_mark | :double_mark | :separator => word_kind = :separator
+      :single_mark | :double_mark | :separator | :dash => word_kind = :separator
       :digit | :latin | :hebrew => {
         if kind != word_kind { finish(edit word, edit words) }
         word.push_char(symbol)
@@ -78,4 +78,19 @@ fn finish(edit word: Text, edit words: List<Text>) {
   // Two apostrophes often stand in for gershayim.
   if not word.is_empty() { words.push(word.replace(geresh + geresh, gershayim)) }
   word.clear()
+}
+
+// True if a dash or a slash comes after the first number, and before any other, as in "1st - 2nd".
+pub fn is_first_number_joined(text: Str) -> Bool {
+  claim never allocates
+
+  var numbers = 0, was_digit = false
+  for symbol in text.chars {
+    if symbol.is_digit() and not was_digit { numbers += 1 }
+    if numbers > 1 { break }
+    if numbers == 1 and kind_of(symbol) == :dash { return true }
+    was_digit = symbol.is_digit()
+  }
+
+  false
 }
