@@ -1,0 +1,114 @@
+// Writes a known date in each of the ways that an entry may have it, and expects to get it back.
+
+import time
+import ./calendar { Day, Month, Year }
+import ./entry { CivilEntry, Entry, HebrewEntry, Order }
+import ./numerals { geresh, gershayim }
+import ./spellings
+
+// Each day, in digits and in letters.
+fn days(day: Day) -> List<Text> {
+  suffix = match day {
+    1 | 21 => "st"
+    2 | 22 => "nd"
+    3 | 23 => "rd"
+    else => "th"
+  }
+
+  ["{day}", day.zero_pad(2), "the {day}{suffix} of", numerals.write(day), bare(numerals.write(day))]
+}
+
+fn bare(numeral: Str) -> Text { numeral.replace(geresh, "").replace(gershayim, "") }
+
+// Each way to write the year, with the number that it stands for.
+fn years(year: Year) -> List<(Text, Int)> {
+  var forms: List<(Text, Int)> = [("{year}", year), (numerals.write_year(year), year)]
+  if year % 1000 == 0 { return forms }
+
+  (thousands, rest) = (numerals.write(year / 1000), numerals.write(year % 1000))
+  forms.push(("{thousands} {rest}", year))
+  forms.push(("שנת {thousands} אלפים {rest}", year))
+  if 5100 <= year <= 5999 {
+    forms.push(("ה{bare(rest)}", year))
+    for short in ["{year % 1000}", rest, bare(rest), "{rest} לפ{gershayim}ק"] {
+      forms.push((short, year % 1000))
+    }
+  }
+
+  forms
+}
+
+fn expect_found(text: Str, wanted: Entry, order: Order = :unknown) {
+  found: Entry? = entry.parse(text, order) catch _ { none }
+  expect (text, found) == (text, wanted)
+}
+
+test "every day is found beside every spelling of every Hebrew month" {
+  for month in Month.all {
+    for name in spellings.of_hebrew(month) {
+      for day in 1..=30 {
+        wanted = Entry.hebrew(HebrewEntry { year: 5784, month, day })
+        for written in days(day) { expect_found("{written} {name} 5784", wanted) }
+        expect_found("{name} {day}, 5784", wanted)
+      }
+    }
+  }
+}
+
+// What follows Adar is the likeliest to be taken for a part of the year, or the other way around.
+test "every year is found in each of its forms, after each Adar" {
+  (name, month) = each(("אדר", Month.adar), ("אדר א'", Month.adar_1), ("Adar 2", Month.adar_2))
+  for year in calendar.first_year..=calendar.last_year {
+    for (written, number) in years(year) {
+      expect_found("ב' {name} {written}", :hebrew(HebrewEntry { year: number, month, day: 2 }))
+    }
+  }
+}
+
+const marks_before = ["before sunset", "Before Sundown", "לפני השקיעה", "לפני שקיעה"]
+
+const marks_after = [
+  "after sunset", "AFTER SUNDOWN", "after the sunset", "אחרי השקיעה", "אחר השקיעה", "לאחר שקיעה",
+]
+
+// Tries a date alone, and with each mark at each end.
+fn expect_civil(text: Str, date: CivilEntry, order: Order) {
+  expect_found(text, :civil(date), order)
+  for mark in marks_before[..] + marks_after {
+    wanted = Entry.civil(CivilEntry { ..date, is_after_sunset: marks_after.has(mark) })
+    expect_found("{text} ({mark})", wanted, order)
+    expect_found("{mark}, {text}", wanted, order)
+  }
+}
+
+test "a civil date keeps its sunset mark in every form" (
+  year: time.Year,
+  month: time.Month,
+  day: time.Day,
+  order: Order,
+) {
+  date = CivilEntry { year, month, day, is_after_sunset: false }
+  yyyy = year.zero_pad(4)
+  for name in spellings.of_civil(month) {
+    expect_civil("{day} {name} {yyyy}", date, order)
+    expect_civil("{name} {day}, {yyyy}", date, order)
+  }
+
+  expect_civil("{yyyy}-{month}-{day}", date, order)
+  expect_civil("{day}/{month}/{yyyy}", date, :day_first)
+  expect_civil("{month}/{day}/{yyyy}", date, :month_first)
+}
+
+test "with no order given, two numbers are read only where one way fits" {
+  for month in 1..=12 {
+    for day in 1..=31 {
+      for text in ["{day}.{month}.1985", "{month}.{day}.1985"] {
+        if day > 12 or day == month {
+          expect_found(text, :civil(CivilEntry { year: 1985, month, day, is_after_sunset: false }))
+        } else {
+          expect entry.parse(text) fails :ambiguous_order
+        }
+      }
+    }
+  }
+}
