@@ -13,6 +13,7 @@ test "Hebrew dates are found in either script, and in a mix of them" {
     `ט"ו בניסן ה'תשפ"ז`,
     `טו ניסן התשפז`,
     `ט"ו לחודש ניסן שנת ה' אלפים תשפ"ז`,
+    `15 בחודש ניסן 5787`,
     `15 ניסן 5787`,
     `ט"ו Nisan ה' תשפ"ז`,
   )
@@ -120,4 +121,18 @@ test "two days of Adar aren't taken for which Adar it is and a day" {
   expect parse(text) fails :unreadable
   expect parse(each("Adar 1 2, 5784", "Adar-1 2-5784", "Adar I-2-5784")) == hebrew(2, :adar_1, 5784)
   expect parse("Adar-2-5784") == hebrew(2, :adar, 5784)
+}
+
+test "only sunset makes a sunset mark" {
+  word = each("midnight", "noon", "sunrise", "dark", "Shabbat", "חצות")
+  expect parse("7 Jan 2027 {each("after", "before", "אחרי")} {word}") fails :unreadable
+  expect parse(each("7 Jan 2027 after", "7 Jan 2027 sunset")) fails :unreadable
+}
+
+test "with the month first, the day has to be in digits" {
+  expect parse(each(`Nisan ט"ו 5787`, `אדר ב' י"ד תשפ"ד`)) fails :unreadable
+}
+
+test "a civil year of three digits is too short in either place" {
+  expect parse(each("985-04-13", "13/4/985")) fails :short_year
 }

@@ -63,6 +63,23 @@ test "an entry in an old Hebrew encoding is refused" {
   expect explain(:not_utf8) == "the entry isn't UTF-8 text"
 }
 
+fn refusal(text: Str) -> Text {
+  _ = read(text) catch problem { return explain(problem) }
+  "accepted"
+}
+
+test refusal {
+  "15 Nisan 5787?"             => "the entry isn't a date in a known form"
+  "15 Nivan 5787"              => "the month's name isn't known"
+  "15 Nisan"                   => "a date needs a day, a month and a year"
+  "15 Nisan 87"                => "the year is too short to tell its century"
+  "3/4/1985"                   => "either number could be the month"
+  "15 Nisan 2027"              => "the date isn't in the Hebrew years 4000 to 6999 (civil 239 to 3239)"
+  "14 Adar II 5785"            => "that year has only one Adar"
+  "30 Kislev 5784"             => "that year has no such date"
+  "15 Nisan 5787 after sunset" => "only a civil date can be marked as after sunset"
+}
+
 test "a year's shape is given only for the years that the library covers" {
   expect year_shape(5787)?.length == 385
   expect year_shape(each(4000, 6999)) is not none

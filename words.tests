@@ -4,6 +4,7 @@ fn joined(text: Str) -> Text? { split(text).map(words => words.join("|")) }
 
 test joined {
   " 15th of NISAN,5787\r\n" => "15|th|of|nisan|5787"
+  "ḥeshvan ṭevet"           => "heshvan|tevet"
   "2027-01-07"              => "2027|01|07"
   "Sh'vat Ḥeshvan"          => "shvat|heshvan"
   `"3 May '85"`             => "3|may|85"
@@ -20,4 +21,37 @@ test "an entry may have 200 symbols, and any amount of padding" {
   piece = each("a", "1", "א", "a ", "בְּ", "1     -")
   expect split(piece.repeat(200)) is not none
   expect split(piece.repeat(201)) is none
+}
+
+test is_first_number_joined {
+  "1-2"              => true
+  "Adar 12th / 13th" => true
+  "Adar-1 2-5784"    => false
+  "Adar 1 2 5784-"   => false
+  ""                 => false
+}
+
+// Every character that does the same as a sample one, between two Hebrew letters.
+fn acting_like(sample: Str) -> Text {
+  wanted = joined("א{sample}ב")
+  var found = ""
+  for code in 0..=0xffff {
+    symbol = Char.of(u32(code)) else continue
+    if joined("א{symbol}ב") == wanted { found.push_char(symbol) }
+  }
+
+  found
+}
+
+test "just these characters are marks, separators, or passed over" {
+  expect acting_like("'") == "'`\u{05f3}\u{2018}\u{2019}"
+  expect acting_like(`"`) == "\"\u{05f4}\u{201c}\u{201d}"
+  expect acting_like(" ") == "\t\n\r (),-./\u{00a0}\u{05be}\u{2010}\u{2011}\u{2012}\u{2013}\u{2014}"
+
+  points =
+    "\u{0323}\u{05b0}\u{05b1}\u{05b2}\u{05b3}\u{05b4}\u{05b5}\u{05b6}\u{05b7}\u{05b8}\u{05b9}"
+      + "\u{05ba}\u{05bb}\u{05bc}\u{05bd}\u{05bf}\u{05c1}\u{05c2}\u{05c7}"
+  directions =
+    "\u{200e}\u{200f}\u{202a}\u{202b}\u{202c}\u{202d}\u{202e}" + "\u{2066}\u{2067}\u{2068}\u{2069}"
+  expect acting_like("") == points + directions + "\u{feff}"
 }
