@@ -85,7 +85,8 @@ data Fields { day: Text, month: AnyMonth, year: List<Text> }
 fn day_first(words: [Text]) -> Fields {
   [day, next, ..] = words else fail Problem.incomplete
   (month, year) = leading_month(words[1..]) else fail Problem.unknown_month
-  if may_be_more_of_the_day(day, next) { fail Problem.unreadable }
+  month_words = words.size - 1 - year.size
+  if month_words > 1 and may_be_more_of_the_day(day, next) { fail Problem.unreadable }
   if year.is_empty() { fail Problem.incomplete }
   Fields { day, month, year }
 }
