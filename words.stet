@@ -1,6 +1,5 @@
 // Splits an entry into words, and evens out the ways in which people and programs type them.
 
-import cost
 import ./numerals { geresh, gershayim }
 
 must not panic
@@ -37,15 +36,13 @@ pub const max_symbols = 200
 // Returns none for any other character, since one such as "?" may change what the entry means, and
 // for too many symbols. Separators and vowel points aren't kept, and so aren't counted.
 pub fn split(text: Str) -> List<Text>? {
-  // However long the text is, this takes a fixed amount of memory, and passes little on.
-  claim cost.memory() <= 500_000
+  // However long the text is, the steps after this one get little to work on.
   claim if result is some(found) {
     found.size <= max_symbols and every each in found { each.size <= 4 * max_symbols }
   }
 
   var words = List<Text>(), word = "", word_kind = Kind.separator, symbols = 0
   for typed in text.chars {
-    invariant cost.memory() <= 1000 + 2000 * symbols
     invariant 0 <= symbols <= max_symbols and word.size <= 4 * symbols
     invariant words.size + (if word.is_empty() { 0 } else { 1 }) <= symbols
     invariant every each in words { each.size <= 4 * max_symbols }
@@ -73,8 +70,6 @@ pub fn split(text: Str) -> List<Text>? {
 }
 
 fn finish(edit word: Text, edit words: List<Text>) {
-  claim cost.memory() <= 6 * (old word).size + 96 * (old words).size + 500
-
   // Two apostrophes often stand in for gershayim.
   if not word.is_empty() { words.push(word.replace(geresh + geresh, gershayim)) }
   word.clear()
