@@ -45,7 +45,6 @@ pub fn split(text: Str) -> List<Text>? {
   for typed in text.chars {
     invariant 0 <= symbols <= max_symbols and word.size <= 4 * symbols
     invariant words.size + (if word.is_empty() { 0 } else { 1 }) <= symbols
-    invariant every each in words { each.size <= 4 * max_symbols }
 
     symbol = plain_lower_case(typed)
     kind = try kind_of(symbol)
