@@ -9,6 +9,8 @@
   1327, where the writer probably meant 5787. A year below 100 is refused.
 - **Do the lists have dates with no year?** They're refused, since there's no year to check them
   against and no civil date to give.
+- **Do the lists have dates that span two days, such as 1-2 Tishrei?** They're refused. Giving both
+  days would need a way to tell them from the two Adars.
 
 ## Rules that must always hold
 1. The Hebrew date and the civil date that I get back are the same day.

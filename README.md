@@ -63,22 +63,33 @@ months.stet lists the spellings. It covers the Hebrew years 4000 to 6999, which 
 
 ## What's proved, and what's tested
 
-These are proved:
-- Reading always ends, and no entry makes it panic. That leaves out running out of memory, which
-  ends the process, as does passing an `Order` or a `Problem` that isn't one of the header's.
-- The two dates that come back are the same day. After sunset, the Hebrew date is the next one in the
-  calendar. Every Hebrew date converts to a civil date and back to itself.
-- Once an entry's day, month and year are found, it's accepted exactly if that year is in range and
-  has that date. The date isn't moved, and a Hebrew year from 100 to 999 gets 5000 added.
+These are proved of `hebdate_read` itself, for every entry:
+- It always ends, and never panics. That leaves out running out of memory, which ends the process,
+  as does passing an `Order` or a `Problem` that isn't one of the header's.
+- Once a day, a month and a year are found in the text, the entry is accepted exactly if that year is
+  in range and has that date. The date isn't moved. A Hebrew year from 100 to 999 gets 5000 added,
+  and `is_thousands_supplied` is true just then.
+- The two dates that come back are the same day. If a sunset mark was found, the civil date stays,
+  and the Hebrew date is the next one in the calendar.
 - Adar alone in a leap year gives both months, apart from the 30th, which only Adar I has.
+- Each wording is made from the date beside it, and the shape is that of the Hebrew date's year.
+
+These are proved of its parts:
+- However long an entry is, it's split into at most 200 words of at most 800 bytes each, or refused.
+- Every Hebrew date converts to a civil date and back to itself.
 - The letters chosen for a number add up to it, and end in nine and six for 15, or nine and seven
   for 16. Ten is never put with five or six.
-- A year has 353 to 355 days, or 383 to 385 with a leap month, and its months add up to that. Yom
-  Kippur is never on a Friday or a Sunday.
+- A year has 353 to 355 days, or 383 to 385 with a leap month. Its months have 29 or 30 days each,
+  and add up to that. Yom Kippur is never on a Friday or a Sunday.
+- `hebdate_year_shape` gives that year's shape for each year from 4000 to 6999, and nothing for others.
 
-These are only tested:
+The proofs take the calendar, the parser and the wording as they are. These are only tested:
 - That this is the real calendar. Each new year agrees with Gauss's formula, and all 1,095,732 days
   agree with a checksum of ICU's Hebrew calendar.
-- Finding the day, the month, the year and the sunset mark in an entry's text.
-- Turning dates and letters into wording. All four wordings of every day read back as that day.
+- Finding the day, the month, the year and the sunset mark in an entry's text. Each month's spellings
+  are checked against a second list in spellings.tests, so add a new one there too. forms.tests writes
+  known dates in the forms above, and expects them back.
+- What the wording says, including the letters for 15 and 16 as they're printed. All four wordings of
+  every day, and the civil ones of every evening, match a plain version in C and read back as that day.
+- The memory that a call takes. Entries of up to 8 MB are read with the library held to 64 KB.
 - The C interface, by hosts/c/tests.c and test/hosts.sh.
