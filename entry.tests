@@ -136,3 +136,8 @@ test "with the month first, the day has to be in digits" {
 test "a civil year of three digits is too short in either place" {
   expect parse(each("985-04-13", "13/4/985")) fails :short_year
 }
+
+test "stray letters and numerals aren't run together into a month's name" {
+  expect parse(each("14 Adar I I 5784", "14 Adar I/I 5784", "ל'אדר 1 5784")) fails :unreadable
+  expect parse(each("14 A/B 5784", `י"ד א"ב תשפ"ד`, `א'-ב'תשרי תשפ"ז`)) fails :unknown_month
+}
