@@ -62,3 +62,29 @@ test "a part of a longer name goes with its own month only" {
 
   expect month_in(each("Menachem", "מר", "Sheni", "II", "ב", "בבניסן")) is none
 }
+
+// The name with a piece put between two of its characters, in each place in turn.
+fn broken_by(piece: Str, name: Str) -> List<Text> {
+  symbols = name.char_list()
+  var broken = List<Text>()
+  for at in 1..symbols.size {
+    if symbols[at - 1] != ' ' and symbols[at] is not ' ' | '\'' {
+      broken.push(Text.from_chars(symbols[..at]) + piece + Text.from_chars(symbols[at..]))
+    }
+  }
+
+  broken
+}
+
+test "a name that's broken in two is a month only if it's listed that way" {
+  var names = Month.all.flat_map(spellings.of_hebrew)
+  for month in 1..=12 { names.append(spellings.of_civil(month)) }
+
+  listed = names.map(name => words.split(name))
+  piece = each(" ", "'")
+  for name in names {
+    for text in broken_by(piece, name) {
+      expect (text, month_in(text) is not none) == (text, listed.has(words.split(text)))
+    }
+  }
+}

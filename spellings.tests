@@ -13,6 +13,7 @@ fn listed(text: Str) -> List<Text> { text.split_text(", ").map(item => "{item}")
 const adar = "Adar, Ador, אדר"
 const first = "I, 1, A, Alef, Aleph, Rishon, א, א', ראשון, הראשון"
 const second = "II, 2, B, Bet, Beth, Beit, Beis, Bais, Sheni, Sheini, ב, ב', שני, השני"
+const veadar = "Veadar, Ve-Adar, V'Adar, V-Adar, We-Adar, ואדר"
 const cheshvan = "Cheshvan, Heshvan, Kheshvan, Cheshvon, Heshvon, Cheshwan, Heshwan, חשון, חשוון"
 const av = "Av, Ab, Ov, אב"
 
@@ -22,10 +23,10 @@ pub fn of_hebrew(month: Month) -> List<Text> {
     :cheshvan => "{cheshvan}, Marcheshvan, מרחשוון, {pairs("Mar, מר", cheshvan)}"
     :kislev => "Kislev, Kislew, Kisleiv, Chislev, כסלו, כסליו"
     :tevet => "Tevet, Teves, Teveth, Tebet, Tebeth, Teives, טבת"
-    :shevat => "Shevat, Shvat, Sh'vat, Shebat, Shevot, שבט"
+    :shevat => "Shevat, Shvat, Sh'vat, Sh-vat, Shebat, Shevot, שבט"
     :adar => adar
     :adar_1 => "{pairs(adar, first)}, First Adar"
-    :adar_2 => "{pairs(adar, second)}, Second Adar, Veadar, V'Adar, We-Adar, ואדר"
+    :adar_2 => "{pairs(adar, second)}, Second Adar, {veadar}"
     :nisan => "Nisan, Nissan, Nison, Nisson, ניסן"
     :iyar => "Iyar, Iyyar, Iyor, אייר, איר"
     :sivan => "Sivan, Siwan, Sivon, סיון, סיוון"
