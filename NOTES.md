@@ -30,6 +30,8 @@
 - The mark is "after sunset" or "after sundown", or the Hebrew, at the start or the end. "Before
   sunset" changes nothing. "Evening", "night" and a time of day are refused.
 - A Hebrew date that's marked as after sunset is refused, since either of two evenings may be meant.
+- A month's name is refused if it's broken anywhere but between its parts, as in "Adar I I", or has a
+  geresh inside it, as in ב'תשרי. Gershayim are passed over, except in א"ב, which may be Adar Bet.
 - Adar I and Adar II are refused in a year that has one Adar.
 - With the month first, the day has to be in digits. "Adar 2 5784" is the second day of Adar.
 - A date that's all numbers is civil. If the caller gives an order, a date that doesn't fit it is

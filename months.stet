@@ -2,7 +2,7 @@
 
 import time
 import ./calendar { Month }
-import ./numerals
+import ./numerals { geresh, gershayim }
 
 must not panic
 
@@ -50,10 +50,19 @@ pub type AnyMonth = hebrew(Month) | civil(time.Month)
 // Finds the month that these words name, with nothing left over. Spellings are listed and never
 // guessed at, since Nisan and Sivan, or Adar I and Adar II, are only a slip apart.
 pub fn named(words: [Text]) -> AnyMonth? {
-  name = numerals.without_marks(words.join(""))
+  if words.any(word => is_marked_as_something_else(word)) { return none }
+  name = numerals.without_marks(words.join(" "))
 
   // In Hebrew, "in" or "of" is a letter joined to the name.
-  spelled(name) else spelled(try (name.strip_prefix("ב") else name.strip_prefix("ל")))
+  spelled(name) else spelled(try after_any(name, ["ב", "ל"]))
+}
+
+const alef_bet = "א{gershayim}ב"
+
+// A geresh inside a word ends a numeral, which may be a day. Gershayim can be just an ornament, but
+// the letters of Av with them may stand for Adar Bet.
+fn is_marked_as_something_else(word: Str) -> Bool {
+  word.trim_suffix(gershayim).trim_suffix(geresh).contains(geresh) or word.contains(alef_bet)
 }
 
 fn spelled(name: Str) -> AnyMonth? {
@@ -62,6 +71,8 @@ fn spelled(name: Str) -> AnyMonth? {
 
 fn hebrew_month(name: Str) -> Month? {
   if after_any(name, ["adar", "ador", "אדר"]) is some(rest) { return which_adar(rest) }
+  if after_any(name, ["first"]) == "adar" { return :adar_1 }
+  if after_any(name, ["second", "ve", "v", "we"]) == "adar" { return :adar_2 }
 
   // Two months have longer names, Marcheshvan and Menachem Av.
   if after_any(name, ["mar", "מר"]) is some(rest) and by_spelling(rest) == :cheshvan {
@@ -75,9 +86,10 @@ fn hebrew_month(name: Str) -> Month? {
   by_spelling(name)
 }
 
+// Returns the rest of the name after one of the prefixes, which may be a word by itself.
 fn after_any(name: Str, prefixes: [Str]) -> Text? {
   for prefix in prefixes {
-    if name.strip_prefix(prefix) is some(rest) { return rest }
+    if name.strip_prefix(prefix) is some(rest) { return rest.trim_prefix(" ") }
   }
 
   none
@@ -98,9 +110,8 @@ table by_spelling(name: Str) -> Month? {
   "cheshwan" or "heshwan" or "חשון" or "חשוון" => :cheshvan
   "kislev" or "kislew" or "kisleiv" or "chislev" or "כסלו" or "כסליו" => :kislev
   "tevet" or "teves" or "teveth" or "tebet" or "tebeth" or "teives" or "טבת" => :tevet
-  "shevat" or "shvat" or "shebat" or "shevot" or "שבט" => :shevat
-  "firstadar"                                  => :adar_1
-  "secondadar" or "veadar" or "vadar" or "weadar" or "ואדר" => :adar_2
+  "shevat" or "shvat" or "sh vat" or "shebat" or "shevot" or "שבט" => :shevat
+  "ואדר"                                       => :adar_2
   "nisan" or "nissan" or "nison" or "nisson" or "ניסן" => :nisan
   "iyar" or "iyyar" or "iyor" or "אייר" or "איר" => :iyar
   "sivan" or "siwan" or "sivon" or "סיון" or "סיוון" => :sivan

@@ -14,6 +14,10 @@ test month_in {
   "לאדר ראשון"  => :hebrew(:adar_1)
   "Ve-Adar"     => :hebrew(:adar_2)
   "Adar 2"      => :hebrew(:adar_2)
+  `אדר"ב`       => :hebrew(:adar_2)
+  `"אדר ב'"`    => :hebrew(:adar_2)
+  `'אלול'`      => :hebrew(:elul)
+  `אלו"ל`       => :hebrew(:elul)
   "Menachem Av" => :hebrew(:av)
   "Mar."        => :civil(3)
   "March"       => :civil(3)
