@@ -5,7 +5,7 @@ import ./calendar { Month }
 import ./months { AnyMonth }
 import ./numerals
 import ./problem { Problem }
-import ./words as splitting
+import ./words as splitting { Gap, Word }
 
 must not panic
 
@@ -22,15 +22,15 @@ pub type Order = unknown | day_first | month_first
 pub fn parse(text: Str, order: Order = :unknown) -> Entry {
   var words = without_fillers(splitting.split(text) else fail Problem.unreadable)
   is_after_sunset = remove_sunset_mark(edit words) == :after
-  if words is [a, b, c] and words.all(word => is_digits(word)) {
-    return :civil(numeric_entry(a, b, c, order, is_after_sunset))
+  if words is [a, b, c] and words.all(word => is_digits(word.text)) {
+    return :civil(numeric_entry(a.text, b.text, c.text, order, is_after_sunset))
   }
 
   first = words.first() else fail Problem.incomplete
-  fields = if is_digits(first) or numerals.read(first) is not none {
+  fields = if is_digits(first.text) or numerals.read(first.text) is not none {
     day_first(words)
   } else {
-    month_first(words, text)
+    month_first(words)
   }
 
   match fields.month {
@@ -44,12 +44,14 @@ pub fn parse(text: Str, order: Order = :unknown) -> Entry {
 fn is_digits(word: Str) -> Bool { word.bytes.all(byte => byte.is_digit()) }
 
 // Drops the words that say nothing, as in "the 15th of Nisan".
-fn without_fillers(words: [Text]) -> List<Text> {
-  var kept = List<Text>()
+fn without_fillers(words: [Word]) -> List<Word> {
+  var kept = List<Word>(), gap = Gap {}
   for at, word in words {
-    is_ordinal = word is "st" | "nd" | "rd" | "th" and at > 0 and is_digits(words[at - 1])
-    is_filler = numerals.without_marks(word) is "the" | "of" | "לחודש" | "בחודש" | "שנת" | "לפק"
-    if not (is_ordinal or is_filler) { kept.push(word) }
+    is_ordinal = word.text is "st" | "nd" | "rd" | "th" and at > 0 and is_digits(words[at - 1].text)
+    is_filler =
+      numerals.without_marks(word.text) is "the" | "of" | "לחודש" | "בחודש" | "שנת" | "לפק"
+    gap = gap.plus(word.gap)
+    if not (is_ordinal or is_filler) { kept.push(Word { ..word, gap: replace(edit gap, Gap {}) }) }
   }
 
   kept
@@ -58,10 +60,10 @@ fn without_fillers(words: [Text]) -> List<Text> {
 type Sunset = before | after
 
 // Removes words such as "after sunset" from the end or the start.
-fn remove_sunset_mark(edit words: List<Text>) -> Sunset? {
+fn remove_sunset_mark(edit words: List<Word>) -> Sunset? {
   if words.size < 2 { return none }
   for at in [words.size - 2, 0] {
-    if sunset_mark(words[at], words[at + 1]) is some(mark) {
+    if sunset_mark(words[at].text, words[at + 1].text) is some(mark) {
       words.remove_range(at, at + 2)
       return mark
     }
@@ -79,16 +81,16 @@ fn sunset_mark(first: Str, second: Str) -> Sunset? {
   }
 }
 
-data Fields { day: Text, month: AnyMonth, year: List<Text> }
+data Fields { day: Text, month: AnyMonth, year: List<Word> }
 
 // As in "15 Nisan 5787".
-fn day_first(words: [Text]) -> Fields {
+fn day_first(words: [Word]) -> Fields {
   [day, next, ..] = words else fail Problem.incomplete
   (month, year) = leading_month(words[1..]) else fail Problem.unknown_month
   month_words = words.size - 1 - year.size
-  if month_words > 1 and may_be_more_of_the_day(day, next) { fail Problem.unreadable }
+  if month_words > 1 and may_be_more_of_the_day(day.text, next.text) { fail Problem.unreadable }
   if year.is_empty() { fail Problem.incomplete }
-  Fields { day, month, year }
+  Fields { day: day.text, month, year }
 }
 
 // The letters for 2 and 30 also mean "in" and "of", and so pass for the start of a month's name.
@@ -102,16 +104,16 @@ fn may_be_more_of_the_day(day: Str, next: Str) -> Bool {
 
 // As in "Nisan 15, 5787". The day has to be in digits, or the letter that says which Adar it is
 // could be taken for a missing day.
-fn month_first(words: [Text], text: Str) -> Fields {
+fn month_first(words: [Word]) -> Fields {
   if words.size >= 3
-      and is_digits(words[words.size - 2])
+      and is_digits(words[words.size - 2].text)
       and months.named(words[..words.size - 2]) is some(month) {
-    // "Adar 1-2" may be two days, and not the second day of Adar I.
-    if is_digits(words[words.size - 3]) and splitting.is_first_number_joined(text) {
-      fail Problem.unreadable
-    }
+    day = words[words.size - 2]
 
-    return Fields { day: words[words.size - 2], month, year: words.last_items(1) }
+    // "Adar 1-2" may be two days, and not the second day of Adar I.
+    if is_digits(words[words.size - 3].text) and day.gap.has_dash { fail Problem.unreadable }
+
+    return Fields { day: day.text, month, year: words.last_items(1) }
   }
 
   (_, rest) = leading_month(words) else fail Problem.unreadable
@@ -122,7 +124,7 @@ fn month_first(words: [Text], text: Str) -> Fields {
 const max_month_words = 3
 
 // Returns the month with the longest name that the words begin with, and the words after it.
-fn leading_month(words: [Text]) -> (AnyMonth, List<Text>)? {
+fn leading_month(words: [Word]) -> (AnyMonth, List<Word>)? {
   for size in reverse 1..=min(words.size, max_month_words) {
     if months.named(words[..size]) is some(month) { return (month, copy words[size..]) }
   }
@@ -132,14 +134,16 @@ fn leading_month(words: [Text]) -> (AnyMonth, List<Text>)? {
 
 fn hebrew_entry(fields: Fields, month: Month) -> HebrewEntry {
   day = fields.day.to_int() else numerals.read(fields.day) else fail Problem.unreadable
-  in_digits = if fields.year is [word] { word.to_int() } else { none }
-  year = in_digits else numerals.read_year(fields.year) else fail Problem.unreadable
+  in_digits = if fields.year is [word] { word.text.to_int() } else { none }
+  year = in_digits
+    else numerals.read_year(fields.year.map(word => word.text))
+    else fail Problem.unreadable
   HebrewEntry { year, month, day }
 }
 
 fn civil_entry(fields: Fields, month: time.Month, is_after_sunset: Bool) -> CivilEntry {
   [year] = fields.year else fail Problem.unreadable
-  CivilEntry { year: civil_year(year), month, day: number(fields.day), is_after_sunset }
+  CivilEntry { year: civil_year(year.text), month, day: number(fields.day), is_after_sunset }
 }
 
 fn numeric_entry(a: Str, b: Str, c: Str, order: Order, is_after_sunset: Bool) -> CivilEntry {

@@ -3,6 +3,7 @@
 import time
 import ./calendar { Month }
 import ./numerals { geresh, gershayim }
+import ./words as splitting { Word }
 
 must not panic
 
@@ -49,9 +50,9 @@ pub type AnyMonth = hebrew(Month) | civil(time.Month)
 
 // Finds the month that these words name, with nothing left over. Spellings are listed and never
 // guessed at, since Nisan and Sivan, or Adar I and Adar II, are only a slip apart.
-pub fn named(words: [Text]) -> AnyMonth? {
-  if words.any(word => is_marked_as_something_else(word)) { return none }
-  name = numerals.without_marks(words.join(" "))
+pub fn named(words: [Word]) -> AnyMonth? {
+  if words.any(word => is_marked_as_something_else(word.text)) { return none }
+  name = numerals.without_marks(words.map(word => word.text[..]).join(" "))
 
   // In Hebrew, "in" or "of" is a letter joined to the name.
   spelled(name) else spelled(try after_any(name, ["ב", "ל"]))

@@ -1,7 +1,6 @@
 import ./spellings
-import ./words
 
-fn month_in(text: Str) -> AnyMonth? { named(try words.split(text)) }
+fn month_in(text: Str) -> AnyMonth? { named(try splitting.split(text)) }
 
 test month_in {
   "TISHRI"      => :hebrew(:tishrei)
@@ -80,15 +79,17 @@ fn broken_by(piece: Str, name: Str) -> List<Text> {
   broken
 }
 
+fn words_in(text: Str) -> List<Text>? { (try splitting.split(text)).map(word => word.text) }
+
 test "a name that's broken in two is a month only if it's listed that way" {
   var names = Month.all.flat_map(spellings.of_hebrew)
   for month in 1..=12 { names.append(spellings.of_civil(month)) }
 
-  listed = names.map(name => words.split(name))
+  listed = names.map(name => words_in(name))
   piece = each(" ", "'")
   for name in names {
     for text in broken_by(piece, name) {
-      expect (text, month_in(text) is not none) == (text, listed.has(words.split(text)))
+      expect (text, month_in(text) is not none) == (text, listed.has(words_in(text)))
     }
   }
 }

@@ -4,22 +4,32 @@ import ./numerals { geresh, gershayim }
 
 must not panic
 
-type Kind = digit | latin | hebrew | single_mark | double_mark | ignored | separator | dash
+type Kind =
+  | digit
+  | latin
+  | hebrew
+  | single_mark
+  | double_mark
+  | ignored
+  | space
+  | punctuation
+  | dash
 
 table kind_of(symbol: Char) -> Kind? {
-  '0'..='9' => :digit
-  'a'..='z' => :latin
-  'א'..='ת' => :hebrew
+  '0'..='9'                                 => :digit
+  'a'..='z'                                 => :latin
+  'א'..='ת'                                 => :hebrew
   '\'' or '`' or '\u{05f3}' or '\u{2018}' or '\u{2019}' => :single_mark
   '"' or '\u{05f4}' or '\u{201c}' or '\u{201d}' => :double_mark
   // Hebrew vowel points, and the dot under a transliterated letter.
   '\u{05b0}'..='\u{05bd}' or '\u{05bf}' or '\u{05c1}' or '\u{05c2}' or '\u{05c7}' or '\u{0323}' => :ignored
   // Marks of direction, and the byte-order mark.
   '\u{200e}' or '\u{200f}' or '\u{202a}'..='\u{202e}' or '\u{2066}'..='\u{2069}' or '\u{feff}' => :ignored
-  ' ' or '\t' or '\r' or '\n' or '\u{00a0}' or ',' or '.' or '(' or ')' => :separator
+  ' ' or '\t' or '\r' or '\n' or '\u{00a0}' => :space
+  ',' or '.' or '(' or ')'                  => :punctuation
   // The slash, hyphens and dashes, including the Hebrew maqaf.
   '/' or '-' or '\u{05be}' or '\u{2010}'..='\u{2014}' => :dash
-  else      => none
+  else                                      => none
 }
 
 table plain_lower_case(symbol: Char) -> Char {
@@ -32,59 +42,76 @@ table plain_lower_case(symbol: Char) -> Char {
 // times the memory of their text, so with no limit a huge entry could use up the caller's.
 pub const max_symbols = 200
 
-// Each word is all digits, all lower-case Latin letters, or Hebrew letters with their marks.
-// Returns none for any other character, since one such as "?" may change what the entry means, and
-// for too many symbols. Separators and vowel points aren't kept, and so aren't counted.
-pub fn split(text: Str) -> List<Text>? {
+// What was typed between two words. It tells "1-2" from "1 2".
+pub data Gap { has_space: Bool = false, has_dash: Bool = false, has_punctuation: Bool = false }
+
+pub fn Gap.plus(self, other: Gap) -> Gap {
+  Gap {
+    has_space: @has_space or other.has_space,
+    has_dash: @has_dash or other.has_dash,
+    has_punctuation: @has_punctuation or other.has_punctuation,
+  }
+}
+
+// A word, with the gap before it. It's all digits, all lower-case Latin letters, or Hebrew letters
+// with their marks.
+pub data Word { gap: Gap, text: Text }
+
+// Returns none for an unknown character, since one such as "?" may change what the entry means, and
+// for too many symbols. Gaps and vowel points take no more memory if they're long, and so aren't
+// counted.
+pub fn split(text: Str) -> List<Word>? {
   // However long the text is, the steps after this one get little to work on.
   claim if result is some(found) {
-    found.size <= max_symbols and every each in found { each.size <= 4 * max_symbols }
+    found.size <= max_symbols and every each in found { each.text.size <= 4 * max_symbols }
   }
 
-  var words = List<Text>(), word = "", word_kind = Kind.separator, symbols = 0
+  var words = List<Word>(), word = "", word_kind = Kind.space, symbols = 0
+  var gap_before = Gap {}, gap_after = Gap {}
   for typed in text.chars {
     invariant 0 <= symbols <= max_symbols and word.size <= 4 * symbols
     invariant words.size + (if word.is_empty() { 0 } else { 1 }) <= symbols
 
     symbol = plain_lower_case(typed)
     kind = try kind_of(symbol)
-    if kind is not :separator | :dash | :ignored { symbols += 1 }
+    if kind is not :space | :punctuation | :dash | :ignored { symbols += 1 }
     if symbols > max_symbols { return none }
     match kind {
       :ignored => {}
       :single_mark if word_kind == :hebrew => word.add(geresh)
       :double_mark if word_kind == :hebrew => word.add(gershayim)
       :single_mark if word_kind == :latin => {}  // As in Sh'vat.
-      :single_mark | :double_mark | :separator | :dash => word_kind = :separator
+      :single_mark | :double_mark | :space | :punctuation | :dash => {
+        gap_after = gap_after.plus(gap_of(kind))
+        word_kind = :space
+      }
       :digit | :latin | :hebrew => {
-        if kind != word_kind { finish(edit word, edit words) }
+        if kind != word_kind {
+          finish(edit word, gap_before, edit words)
+          gap_before = replace(edit gap_after, Gap {})
+        }
+
         word.push_char(symbol)
         word_kind = kind
       }
     }
   }
 
-  finish(edit word, edit words)
+  finish(edit word, gap_before, edit words)
   words
 }
 
-fn finish(edit word: Text, edit words: List<Text>) {
-  // Two apostrophes often stand in for gershayim.
-  if not word.is_empty() { words.push(word.replace(geresh + geresh, gershayim)) }
-  word.clear()
+table gap_of(kind: Kind) -> Gap {
+  :space => Gap { has_space: true }
+  :dash  => Gap { has_dash: true }
+  else   => Gap { has_punctuation: true }
 }
 
-// True if a dash or a slash comes after the first number, and before any other, as in "1st - 2nd".
-pub fn is_first_number_joined(text: Str) -> Bool {
-  claim never allocates
-
-  var numbers = 0, was_digit = false
-  for symbol in text.chars {
-    if symbol.is_digit() and not was_digit { numbers += 1 }
-    if numbers > 1 { break }
-    if numbers == 1 and kind_of(symbol) == :dash { return true }
-    was_digit = symbol.is_digit()
+fn finish(edit word: Text, gap: Gap, edit words: List<Word>) {
+  // Two apostrophes often stand in for gershayim.
+  if not word.is_empty() {
+    words.push(Word { gap, text: word.replace(geresh + geresh, gershayim) })
   }
 
-  false
+  word.clear()
 }

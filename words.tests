@@ -1,6 +1,8 @@
 import ./helpers { typeset }
 
-fn joined(text: Str) -> Text? { split(text).map(words => words.join("|")) }
+fn joined(text: Str) -> Text? {
+  split(text).map(words => words.map(word => word.text).join("|"))
+}
 
 test joined {
   " 15th of NISAN,5787\r\n" => "15|th|of|nisan|5787"
@@ -23,12 +25,26 @@ test "an entry may have 200 symbols, and any amount of padding" {
   expect split(piece.repeat(201)) is none
 }
 
-test is_first_number_joined {
-  "1-2"              => true
-  "Adar 12th / 13th" => true
-  "Adar-1 2-5784"    => false
-  "Adar 1 2 5784-"   => false
-  ""                 => false
+fn after_dashes(text: Str) -> Text? {
+  (try split(text)).filter(word => word.gap.has_dash).map(word => word.text).join("|")
+}
+
+test after_dashes {
+  "1-2"              => "2"
+  "Adar 12th / 13th" => "13"
+  "Adar-1 2-5784"    => "1|5784"
+  "Adar 1 2 5784-"   => ""
+  ""                 => ""
+}
+
+fn last_gap(text: Str) -> Gap? { (try split(text)).last()?.gap }
+
+test "a word has just the gap before it" {
+  expect last_gap("1, 2nd") == Gap {}
+  expect last_gap("1-2 3") == Gap { has_space: true }
+  expect last_gap("1 2\u{200f}/3") == Gap { has_dash: true }
+  expect last_gap(`1"2`) == Gap { has_punctuation: true }
+  expect last_gap("1 - (2)") == Gap { has_space: true, has_dash: true, has_punctuation: true }
 }
 
 // Every character that does the same as a sample one, between two Hebrew letters.
