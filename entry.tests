@@ -141,3 +141,15 @@ test "stray letters and numerals aren't run together into a month's name" {
   expect parse(each("14 Adar I I 5784", "14 Adar I/I 5784", "ל'אדר 1 5784")) fails :unreadable
   expect parse(each("14 A/B 5784", `י"ד א"ב תשפ"ד`, `א'-ב'תשרי תשפ"ז`)) fails :unknown_month
 }
+
+test "a second day, or the end of a day, isn't dropped for having no mark" {
+  text = each(
+    `כ"ט-ל ניסן תשפ"ז`,
+    `כח-ל ניסן תשפז`,
+    `א', ב תשרי תשפ"ז`,
+    `כ" ב אדר תשפ"ה`,  // The twenty-second, with a space after its mark.
+    "Adar 1st, 2nd, 5784",
+  )
+  expect parse(text) fails :unreadable
+  expect parse("Adar 2, 14, 5784") == hebrew(14, :adar_2, 5784)
+}
