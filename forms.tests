@@ -38,7 +38,8 @@ fn years(year: Year) -> List<(Text, Int)> {
   forms
 }
 
-fn expect_found(text: Str, wanted: Entry, order: Order = :unknown) {
+// With none, this expects the text to be refused.
+fn expect_found(text: Str, wanted: Entry?, order: Order = :unknown) {
   found: Entry? = entry.parse(text, order) catch _ { none }
   expect (text, found) == (text, wanted)
 }
@@ -109,6 +110,39 @@ test "with no order given, two numbers are read only where one way fits" {
           expect entry.parse(text) fails :ambiguous_order
         }
       }
+    }
+  }
+}
+
+const month_starts = ["ניסן", "בניסן", "אדר", "Adar"]
+
+test "two days are never read as one" {
+  join = each("-", " - ", "/", ", ", " (")
+  for first in 1..=30 {
+    for second in 1..=30 {
+      for a in days(first) {
+        for b in days(second) {
+          for month in month_starts { expect_found("{a}{join}{b} {month} 5784", none) }
+        }
+      }
+    }
+  }
+}
+
+test "a day and the next are never read as one after the month" {
+  join = each("-", " - ", "/", ", ", " (", ".")
+  for name in Month.all.flat_map(spellings.of_hebrew) {
+    for day in 1..=29 { expect_found("{name} {day}{join}{day + 1}, 5784", none) }
+  }
+}
+
+test "a day that's split at its gershayim is never read as a part of itself" {
+  mark = each(" ", ".", "-", `" `, ` "`, ` " `, "'' ")
+  for day in 1..=30 {
+    written = numerals.write(day)
+    if not written.contains(gershayim) { continue }
+    for month in month_starts {
+      expect_found("{written.replace(gershayim, mark)} {month} 5784", none)
     }
   }
 }
