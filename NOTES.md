@@ -38,8 +38,10 @@
   refused and not swapped. One that begins with its year is always year, month, day.
 - An entry is one date. A weekday, a name, a second date or a question mark makes it unreadable.
 - A ב or ל by itself before the month means "in", unless it could be a day: it has a mark, as in
-  א'-ב' תשרי, or it continues or follows a day that has none, as in כ ב or א-ב. Those are refused.
-- "Adar 1-2, 5784" is refused, since it may be two days. "Adar 1 2, 5784" is the second of Adar I.
+  א' ב' תשרי, it comes after a dash or punctuation, as in כ"ט-ל, or it continues or follows a day that
+  has no mark or ends in gershayim, as in כ ב or א ב. Those are refused.
+- "Adar 1-2, 5784" and "Adar 1, 2, 5784" are refused, since they may be two days. "Adar 1 2, 5784" and
+  "Adar 1, 14, 5784" are days of Adar I.
 - An entry with more than 200 letters, digits and marks is unreadable. Spaces, other punctuation and
   vowel points don't count.
 - A numeral's letters go from largest to smallest. Ten plus five or six, and some customary

@@ -88,18 +88,20 @@ fn day_first(words: [Word]) -> Fields {
   [day, next, ..] = words else fail Problem.incomplete
   (month, year) = leading_month(words[1..]) else fail Problem.unknown_month
   month_words = words.size - 1 - year.size
-  if month_words > 1 and may_be_more_of_the_day(day.text, next.text) { fail Problem.unreadable }
+  if month_words > 1 and may_be_more_of_the_day(day.text, next) { fail Problem.unreadable }
   if year.is_empty() { fail Problem.incomplete }
   Fields { day: day.text, month, year }
 }
 
 // The letters for 2 and 30 also mean "in" and "of", and so pass for the start of a month's name.
-// With a mark they're numbers. With none, they may still end a bare day, or be the day after it.
-fn may_be_more_of_the_day(day: Str, next: Str) -> Bool {
-  value = numerals.read(next) else return false
-  if numerals.has_marks(next) { return true }
-  not numerals.has_marks(day)
-    and (numerals.read(day + next) is not none or numerals.read(day) == value - 1)
+// With a mark, or after a dash or a comma, they're numbers. After a space they may still end an
+// unfinished day, or be the day after it.
+fn may_be_more_of_the_day(day: Str, next: Word) -> Bool {
+  value = numerals.read(next.text) else return false
+  if numerals.has_marks(next.text) or next.gap.has_dash or next.gap.has_punctuation { return true }
+  may_be_unfinished = not numerals.has_marks(day) or day.ends_with(numerals.gershayim)
+  may_be_unfinished
+    and (numerals.read(day + next.text) is not none or numerals.read(day) == value - 1)
 }
 
 // As in "Nisan 15, 5787". The day has to be in digits, or the letter that says which Adar it is
@@ -109,15 +111,18 @@ fn month_first(words: [Word]) -> Fields {
       and is_digits(words[words.size - 2].text)
       and months.named(words[..words.size - 2]) is some(month) {
     day = words[words.size - 2]
-
-    // "Adar 1-2" may be two days, and not the second day of Adar I.
-    if is_digits(words[words.size - 3].text) and day.gap.has_dash { fail Problem.unreadable }
-
+    if may_be_two_days(words[words.size - 3], day) { fail Problem.unreadable }
     return Fields { day: day.text, month, year: words.last_items(1) }
   }
 
   (_, rest) = leading_month(words) else fail Problem.unreadable
   fail if rest.size < 2 { Problem.incomplete } else { Problem.unreadable }
+}
+
+// "Adar 1-2" and "Adar 1, 2" may be two days, and not the second day of Adar I.
+fn may_be_two_days(end_of_month: Word, day: Word) -> Bool {
+  first = end_of_month.text.to_int() else return false
+  day.gap.has_dash or (day.gap.has_punctuation and day.text.to_int() == first.checked_add(1))
 }
 
 // The longest names are a separate "in", and then two words such as "Adar Sheni".
