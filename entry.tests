@@ -153,3 +153,12 @@ test "a second day, or the end of a day, isn't dropped for having no mark" {
   expect parse(text) fails :unreadable
   expect parse("Adar 2, 14, 5784") == hebrew(14, :adar_2, 5784)
 }
+
+test "the word of says which part is the day" {
+  expect parse(each("the first of Adar 2, 5784", "Second of Adar 1 5784")) fails :unreadable
+  expect parse("1985, 3rd of the 4th") fails :unreadable
+
+  text = each("3rd of the 4th, 1985", "3 לחודש 4 שנת 1985")
+  expect parse(text, :month_first) fails :unreadable
+  expect parse(text, :day_first) == civil(3, 4, 1985)
+}
