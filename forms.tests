@@ -146,3 +146,29 @@ test "a day that's split at its gershayim is never read as a part of itself" {
     }
   }
 }
+
+// The day of whatever date is found.
+fn day_found(text: Str, order: Order) -> Int? {
+  match entry.parse(text, order) catch _ { return none } {
+    :hebrew(found) => found.day
+    :civil(found) => found.day
+  }
+}
+
+test "in a day of a month, nothing else is ever taken for the day" {
+  order = each(Order.all)
+  of = each("of", "of the", "לחודש", "בחודש")
+  var names = Month.all.flat_map(spellings.of_hebrew)
+  for month in 1..=12 { names.append(spellings.of_civil(month) + ["{month}"]) }
+
+  var written_days: List<(Text, Int)> = [("first", 1), ("the second", 2)]
+  for day in 1..=31 { written_days.push(("{day}", day)) }
+
+  for name in names {
+    for (written, day) in written_days {
+      for text in ["{written} {of} {name}, 1985", "1985, {written} {of} {name}"] {
+        if day_found(text, order) is some(found) { expect (text, found) == (text, day) }
+      }
+    }
+  }
+}
