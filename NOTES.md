@@ -36,6 +36,8 @@
 - With the month first, the day has to be in digits. "Adar 2 5784" is the second day of Adar.
 - A date that's all numbers is civil. If the caller gives an order, a date that doesn't fit it is
   refused and not swapped. One that begins with its year is always year, month, day.
+- What follows "of" is never the day, or the rest of a month's name. So "the first of Adar 2" is
+  refused, as is "3rd of the 4th" in a month-first list.
 - An entry is one date. A weekday, a name, a second date or a question mark makes it unreadable.
 - A ב or ל by itself before the month means "in", unless it could be a day: it has a mark, as in
   א' ב' תשרי, it comes after a dash or punctuation, as in כ"ט-ל, or it continues or follows a day that

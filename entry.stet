@@ -23,7 +23,7 @@ pub fn parse(text: Str, order: Order = :unknown) -> Entry {
   var words = without_fillers(splitting.split(text) else fail Problem.unreadable)
   is_after_sunset = remove_sunset_mark(edit words) == :after
   if words is [a, b, c] and words.all(word => is_digits(word.text)) {
-    return :civil(numeric_entry(a.text, b.text, c.text, order, is_after_sunset))
+    return :civil(numeric_entry(a, b, c, order, is_after_sunset))
   }
 
   first = words.first() else fail Problem.incomplete
@@ -43,15 +43,18 @@ pub fn parse(text: Str, order: Order = :unknown) -> Entry {
 
 fn is_digits(word: Str) -> Bool { word.bytes.all(byte => byte.is_digit()) }
 
-// Drops the words that say nothing, as in "the 15th of Nisan".
+// Moves the words that aren't a part of the date into the gaps, as in "the 15th of Nisan".
 fn without_fillers(words: [Word]) -> List<Word> {
   var kept = List<Word>(), gap = Gap {}
   for at, word in words {
     is_ordinal = word.text is "st" | "nd" | "rd" | "th" and at > 0 and is_digits(words[at - 1].text)
-    is_filler =
-      numerals.without_marks(word.text) is "the" | "of" | "לחודש" | "בחודש" | "שנת" | "לפק"
     gap = gap.plus(word.gap)
-    if not (is_ordinal or is_filler) { kept.push(Word { ..word, gap: replace(edit gap, Gap {}) }) }
+    if is_ordinal { continue }
+    match numerals.without_marks(word.text) {
+      "the" | "לפק" => {}
+      "of" | "לחודש" | "בחודש" | "שנת" => gap.has_of = true
+      else => kept.push(Word { ..word, gap: replace(edit gap, Gap {}) })
+    }
   }
 
   kept
@@ -111,7 +114,7 @@ fn month_first(words: [Word]) -> Fields {
       and is_digits(words[words.size - 2].text)
       and months.named(words[..words.size - 2]) is some(month) {
     day = words[words.size - 2]
-    if may_be_two_days(words[words.size - 3], day) { fail Problem.unreadable }
+    if day.gap.has_of or may_be_two_days(words[words.size - 3], day) { fail Problem.unreadable }
     return Fields { day: day.text, month, year: words.last_items(1) }
   }
 
@@ -151,13 +154,15 @@ fn civil_entry(fields: Fields, month: time.Month, is_after_sunset: Bool) -> Civi
   CivilEntry { year: civil_year(year.text), month, day: number(fields.day), is_after_sunset }
 }
 
-fn numeric_entry(a: Str, b: Str, c: Str, order: Order, is_after_sunset: Bool) -> CivilEntry {
-  if a.size >= 4 {
-    return CivilEntry { year: civil_year(a), month: number(b), day: number(c), is_after_sunset }
-  }
+fn numeric_entry(a: Word, b: Word, c: Word, order: Order, is_after_sunset: Bool) -> CivilEntry {
+  is_year_first = a.text.size >= 4
+  year = civil_year(if is_year_first { a.text } else { c.text })
+  (first, second) = if is_year_first { (b, c) } else { (a, b) }
+  pair_order = if is_year_first { Order.month_first } else { order }
+  (day, month) = day_and_month(number(first.text), number(second.text), pair_order)
 
-  year = civil_year(c)
-  (day, month) = day_and_month(number(a), number(b), order)
+  // "The 3rd of the 4th" has its day first, whatever the list's order is.
+  if second.gap.has_of and day != number(first.text) { fail Problem.unreadable }
   CivilEntry { year, month, day, is_after_sunset }
 }
 

@@ -52,6 +52,7 @@ pub type AnyMonth = hebrew(Month) | civil(time.Month)
 // guessed at, since Nisan and Sivan, or Adar I and Adar II, are only a slip apart.
 pub fn named(words: [Word]) -> AnyMonth? {
   if words.any(word => is_marked_as_something_else(word.text)) { return none }
+  if words.size > 1 and words[1..].any(word => word.gap.has_of) { return none }
   name = numerals.without_marks(words.map(word => word.text[..]).join(" "))
 
   // In Hebrew, "in" or "of" is a letter joined to the name.

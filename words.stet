@@ -43,13 +43,20 @@ table plain_lower_case(symbol: Char) -> Char {
 pub const max_symbols = 200
 
 // What was typed between two words. It tells "1-2" from "1 2".
-pub data Gap { has_space: Bool = false, has_dash: Bool = false, has_punctuation: Bool = false }
+pub data Gap {
+  has_space: Bool = false,
+  has_dash: Bool = false,
+  has_punctuation: Bool = false,
+  // The parser sets this when it drops a word for "of", "of the month" or "the year of".
+  has_of: Bool = false,
+}
 
 pub fn Gap.plus(self, other: Gap) -> Gap {
   Gap {
     has_space: @has_space or other.has_space,
     has_dash: @has_dash or other.has_dash,
     has_punctuation: @has_punctuation or other.has_punctuation,
+    has_of: @has_of or other.has_of,
   }
 }
 
