@@ -162,3 +162,10 @@ test "the word of says which part is the day" {
   expect parse(text, :month_first) fails :unreadable
   expect parse(text, :day_first) == civil(3, 4, 1985)
 }
+
+test "a weekday's letter isn't taken for the year's thousands" {
+  text = each(`ט"ז ניסן (ו') תשפ"ז`, `י"ד ניסן, ד', תשפ"ז`, `ט"ז ניסן ו' שנת תשפ"ז`)
+  expect parse(text) fails :unreadable
+  expect parse(`ט"ז ניסן (ה')תשפ"ז`) == hebrew(16, :nisan, 5787)
+  expect parse(`כ' טבת, ד'-תתקס"ה`) == hebrew(20, :tevet, 4965)
+}
