@@ -3,6 +3,7 @@
 import time
 import ./calendar { Day, Month, Year }
 import ./entry { CivilEntry, Entry, HebrewEntry, Order }
+import ./hebdate
 import ./numerals { geresh, gershayim }
 import ./spellings
 
@@ -168,6 +169,23 @@ test "in a day of a month, nothing else is ever taken for the day" {
     for (written, day) in written_days {
       for text in ["{written} {of} {name}, 1985", "1985, {written} {of} {name}"] {
         if day_found(text, order) is some(found) { expect (text, found) == (text, day) }
+      }
+    }
+  }
+}
+
+test "a weekday that's set apart never changes the date, wherever it stands" {
+  (open, close) = each(("(", ")"), (", ", ","), ("- ", " -"), (`"`, `",`))
+  for weekday in 1..=7 {
+    for letter in [numerals.write(weekday), bare(numerals.write(weekday))] {
+      for (year, _) in years(5787) {
+        for at in 0..=3 {
+          var parts: List<Text> = [`ט"ז`, "ניסן", year]
+          parts.insert(at, "{open}{letter}{close}")
+          text = parts.join(" ")
+          found = hebdate.read(text) catch _ { continue }
+          expect (text, found.days) == (text, hebdate.read("16 Nisan 5787").days)
+        }
       }
     }
   }
