@@ -39,6 +39,8 @@
 - What follows "of" is never the day, or the rest of a month's name. So "the first of Adar 2" is
   refused, as is "3rd of the 4th" in a month-first list.
 - An entry is one date. A weekday, a name, a second date or a question mark makes it unreadable.
+- A letter for the thousands that's set apart by brackets, punctuation or a spaced dash is refused,
+  since it may be a weekday. ה is the exception, as in (ה')תשפ"ז.
 - A ב or ל by itself before the month means "in", unless it could be a day: it has a mark, as in
   א' ב' תשרי, it comes after a dash or punctuation, as in כ"ט-ל, or it continues or follows a day that
   has no mark or ends in gershayim, as in כ ב or א ב. Those are refused.

@@ -146,6 +146,13 @@ fn hebrew_entry(fields: Fields, month: Month) -> HebrewEntry {
   year = in_digits
     else numerals.read_year(fields.year.map(word => word.text))
     else fail Problem.unreadable
+
+  // A letter that's set apart may be a weekday, and not the thousands. With a five it makes no
+  // difference, since 5000 would be supplied.
+  if fields.year is [_, rest, ..] and rest.gap.is_break() and year / 1000 != 5 {
+    fail Problem.unreadable
+  }
+
   HebrewEntry { year, month, day }
 }
 

@@ -60,6 +60,9 @@ pub fn Gap.plus(self, other: Gap) -> Gap {
   }
 }
 
+// True if it's more than the space or the hyphen that may come within a phrase.
+pub fn Gap.is_break(self) -> Bool { @has_punctuation or @has_of or (@has_dash and @has_space) }
+
 // A word, with the gap before it. It's all digits, all lower-case Latin letters, or Hebrew letters
 // with their marks.
 pub data Word { gap: Gap, text: Text }
