@@ -169,3 +169,11 @@ test "a weekday's letter isn't taken for the year's thousands" {
   expect parse(`ט"ז ניסן (ה')תשפ"ז`) == hebrew(16, :nisan, 5787)
   expect parse(`כ' טבת, ד'-תתקס"ה`) == hebrew(20, :tevet, 4965)
 }
+
+test "the in of in 5784 doesn't choose an Adar" {
+  expect parse(each("14 באדר ב-5784", "14 באדר ב5784", `י"ד באדר ב-תשפ"ד`)) fails :unreadable
+  expect parse("אדר ב-14, 5784") fails :unreadable
+  text =
+    each("14 אדר ב 5784", "14-אדר-ב-5784", "14 אדר ב'-5784", "14 אדר ב - 5784", "14 אדר ב,5784")
+  expect parse(text) == hebrew(14, :adar_2, 5784)
+}
