@@ -190,3 +190,17 @@ test "a weekday that's set apart never changes the date, wherever it stands" {
     }
   }
 }
+
+test "a small word that's joined to the year or the day never changes the month" {
+  small_word = each("ב", "ל", "מ", "ש", "ו", "in", "on", "of")
+  hyphen = each("", "-", "\u{05be}")
+  for month in Month.all {
+    wanted = Entry.hebrew(HebrewEntry { year: 5784, month, day: 14 })
+    for name in spellings.of_hebrew(month) {
+      for text in ["14 {name} {small_word}{hyphen}5784", "{name} {small_word}{hyphen}14, 5784"] {
+        found = entry.parse(text) catch _ { continue }
+        expect (text, found) == (text, wanted)
+      }
+    }
+  }
+}
