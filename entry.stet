@@ -89,10 +89,11 @@ data Fields { day: Text, month: AnyMonth, year: List<Word> }
 // As in "15 Nisan 5787".
 fn day_first(words: [Word]) -> Fields {
   [day, next, ..] = words else fail Problem.incomplete
-  (month, year) = leading_month(words[1..]) else fail Problem.unknown_month
-  month_words = words.size - 1 - year.size
+  (month, month_words) = leading_month(words[1..]) else fail Problem.unknown_month
+  year = words[1 + month_words..]
   if month_words > 1 and may_be_more_of_the_day(day.text, next) { fail Problem.unreadable }
   if year.is_empty() { fail Problem.incomplete }
+  if may_mean_in(words[month_words], year[0]) { fail Problem.unreadable }
   Fields { day: day.text, month, year }
 }
 
@@ -113,13 +114,17 @@ fn month_first(words: [Word]) -> Fields {
   if words.size >= 3
       and is_digits(words[words.size - 2].text)
       and months.named(words[..words.size - 2]) is some(month) {
+    end_of_month = words[words.size - 3]
     day = words[words.size - 2]
-    if day.gap.has_of or may_be_two_days(words[words.size - 3], day) { fail Problem.unreadable }
+    if day.gap.has_of or may_be_two_days(end_of_month, day) or may_mean_in(end_of_month, day) {
+      fail Problem.unreadable
+    }
+
     return Fields { day: day.text, month, year: words.last_items(1) }
   }
 
-  (_, rest) = leading_month(words) else fail Problem.unreadable
-  fail if rest.size < 2 { Problem.incomplete } else { Problem.unreadable }
+  (_, month_words) = leading_month(words) else fail Problem.unreadable
+  fail if words.size - month_words < 2 { Problem.incomplete } else { Problem.unreadable }
 }
 
 // "Adar 1-2" and "Adar 1, 2" may be two days, and not the second day of Adar I.
@@ -128,13 +133,22 @@ fn may_be_two_days(end_of_month: Word, day: Word) -> Bool {
   day.gap.has_dash or (day.gap.has_punctuation and day.text.to_int() == first.checked_add(1))
 }
 
+// A ב that stands apart from Adar and is joined to the next word may mean "in", and not Adar II.
+fn may_mean_in(end_of_month: Word, next: Word) -> Bool {
+  end_of_month.text == "ב"
+    and end_of_month.gap.has_space
+    and not (next.gap.has_space or next.gap.is_break())
+}
+
 // The longest names are a separate "in", and then two words such as "Adar Sheni".
 const max_month_words = 3
 
-// Returns the month with the longest name that the words begin with, and the words after it.
-fn leading_month(words: [Word]) -> (AnyMonth, List<Word>)? {
+// Returns the month with the longest name that the words begin with, and how many it takes.
+fn leading_month(words: [Word]) -> (AnyMonth, Size)? {
+  claim if result is some((_, size)) { size <= words.size }
+
   for size in reverse 1..=min(words.size, max_month_words) {
-    if months.named(words[..size]) is some(month) { return (month, copy words[size..]) }
+    if months.named(words[..size]) is some(month) { return (month, size) }
   }
 
   none
