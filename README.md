@@ -76,6 +76,8 @@ These are proved of `hebdate_read` itself, for every entry:
 
 These are proved of its parts:
 - However long an entry is, it's split into at most 200 words of at most 800 bytes each, or refused.
+- Given two numbers and a list's order, the day and the month are taken in that order. With no order,
+  they're refused just if they differ and either could be the month.
 - Every Hebrew date converts to a civil date and back to itself.
 - The letters chosen for a number add up to it, and end in nine and six for 15, or nine and seven
   for 16. Ten is never put with five or six.

@@ -191,6 +191,16 @@ fn day_and_month(first: Int, second: Int, order: Order) -> (Int, Int) {
   // Nothing is guessed.
   claim fails == (order == :unknown and first != second and 1 <= first <= 12 and 1 <= second <= 12)
 
+  // A list's order is kept. With none, the month is a number that can be one, if either can.
+  claim if succeeds {
+    match order {
+      :day_first => result == (first, second)
+      :month_first => result == (second, first)
+      :unknown => (result == (first, second) or result == (second, first))
+        and (1 <= result.1 <= 12) == (1 <= first <= 12 or 1 <= second <= 12)
+    }
+  }
+
   match order {
     :day_first => (first, second)
     :month_first => (second, first)
