@@ -86,3 +86,10 @@ test "a year may end in a final letter" {
       .map(number => Int(number))
     == [720, 740, 750, 780, 790]
 }
+
+test "a five with no geresh is the thousands just when hundreds follow it" {
+  for number in 1..=999 {
+    expect year_in("ה{without_marks(write(number))}")
+      == if number >= 100 { 5000 + number } else { none }
+  }
+}
