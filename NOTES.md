@@ -11,6 +11,14 @@
   against and no civil date to give.
 - **Do the lists have dates that span two days, such as 1-2 Tishrei?** They're refused. Giving both
   days would need a way to tell them from the two Adars.
+- **Do the lists have a month and a year with no day?** Most are refused, but some look just like a
+  date. "Adar 2 5784" is read as the second of Adar, and ב-ניסן תשפ"ז as the second of Nisan. Refusing
+  those would refuse real dates too.
+- **Do the lists abbreviate the months?** אד"ר is read as Adar alone, and gives both months, though it
+  often stands for Adar Rishon. אד"ש, אד"א, אד"ב and מנ"א are refused. Each could be added as a spelling.
+- **Do the lists put a weekday's letter after the month?** After Adar, (א') or (ב') is read as which
+  Adar it is. With nothing to set it apart, ד' or ו' is read as the thousands, so ניסן ו' תשפ"ז is in
+  6787. A narrower range of years would catch that.
 
 ## Rules that must always hold
 1. The Hebrew date and the civil date that I get back are the same day.
@@ -33,12 +41,12 @@
 - A month's name is refused if it's broken anywhere but between its parts, as in "Adar I I", or has a
   geresh inside it, as in ב'תשרי. Gershayim are passed over, except in א"ב, which may be Adar Bet.
 - Adar I and Adar II are refused in a year that has one Adar.
-- With the month first, the day has to be in digits. "Adar 2 5784" is the second day of Adar.
+- With the month first, the day has to be in digits.
 - A date that's all numbers is civil. If the caller gives an order, a date that doesn't fit it is
   refused and not swapped. One that begins with its year is always year, month, day.
 - What follows "of" is never the day, or the rest of a month's name. So "the first of Adar 2" is
   refused, as is "3rd of the 4th" in a month-first list.
-- An entry is one date. A weekday, a name, a second date or a question mark makes it unreadable.
+- An entry is one date. It's refused if it has a weekday, a name, a second date or a question mark.
 - A letter for the thousands that's set apart by brackets, punctuation or a spaced dash is refused,
   since it may be a weekday. ה is the exception, as in (ה')תשפ"ז.
 - A ב or ל by itself before the month means "in", unless it could be a day: it has a mark, as in

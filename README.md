@@ -90,7 +90,9 @@ The proofs take the calendar, the parser and the wording as they are. These are 
   agree with a checksum of ICU's Hebrew calendar.
 - Finding the day, the month, the year and the sunset mark in an entry's text. Each month's spellings
   are checked against a second list in spellings.tests, so add a new one there too. forms.tests writes
-  known dates in the forms above, and expects them back.
+  known dates in the forms above, and expects them back. It also adds a second day, a weekday or a
+  small word, and expects no other date.
+- Which reason is given for a refusal.
 - What the wording says, including the letters for 15 and 16 as they're printed. All four wordings of
   every day, and the civil ones of every evening, match a plain version in C and read back as that day.
 - The memory that a call takes. Entries of up to 8 MB are read with the library held to 64 KB.
