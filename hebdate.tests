@@ -170,3 +170,12 @@ test "whatever a jumbled entry is read as, its wording reads back" {
 
   expect accepted == 251  // These were checked by eye, so look at any that a change adds or drops.
 }
+
+test "a letter for the thousands has to touch the year or be called thousands, unless it's five" {
+  text = each(`ט"ז ניסן ו' תשפ"ז`, `ט"ז ניסן ד תשפ"ז`, `ט"ז ניסן ו'-תשפ"ז`)
+  expect read(text) fails :unreadable
+  expect in_english(`ט"ז ניסן ה' תשפ"ז`) == "16 Nisan 5787 = 23 April 2027"
+  expect in_english(each(`כ' טבת ד'תתקס"ה`, `כ' טבת ד' אלפים תתקס"ה`))
+    == "20 Tevet 4965 = 20 December 1204"
+  expect in_english("א׳ בניסן ו׳ אלפים") == "1 Nisan 6000 = 24 March 2240"
+}
