@@ -191,6 +191,27 @@ test "a weekday that's set apart never changes the date, wherever it stands" {
   }
 }
 
+// Every way to put one or two of the pieces between two words.
+fn gaps(pieces: [Str]) -> List<Text> {
+  pieces.map(piece => "{piece}") + pieces.flat_map(a => pieces.map(b => "{a}{b}"))
+}
+
+test "a weekday before the year never changes it, whatever comes between them" {
+  year = each(4000, 4965, 5000, 5100, 5787, 6000, 6787)
+  wanted = hebdate.read("16 Nisan {year}").days
+  for weekday in 1..=7 {
+    for letter in [numerals.write(weekday), bare(numerals.write(weekday))] {
+      for gap in gaps([" ", "\u{00a0}", "-", "\u{05be}", "/", ",", ".", ")", " the ", " שנת "]) {
+        for (written, _) in years(year) {
+          text = "16 Nisan {letter}{gap}{written}"
+          found = hebdate.read(text) catch _ { continue }
+          expect (text, found.days) == (text, wanted)
+        }
+      }
+    }
+  }
+}
+
 test "a small word that's joined to the year or the day never changes the month" {
   small_word = each("ב", "ל", "מ", "ש", "ו", "in", "on", "of")
   hyphen = each("", "-", "\u{05be}")
