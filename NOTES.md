@@ -16,9 +16,6 @@
   those would refuse real dates too.
 - **Do the lists abbreviate the months?** אד"ר is read as Adar alone, and gives both months, though it
   often stands for Adar Rishon. אד"ש, אד"א, אד"ב and מנ"א are refused. Each could be added as a spelling.
-- **Do the lists put a weekday's letter after the month?** After Adar, (א') or (ב') is read as which
-  Adar it is. With nothing to set it apart, ד' or ו' is read as the thousands, so ניסן ו' תשפ"ז is in
-  6787. A narrower range of years would catch that.
 
 ## Rules that must always hold
 1. The Hebrew date and the civil date that I get back are the same day.
@@ -27,8 +24,10 @@
 3. If I write only "Adar" in a leap year, I get each month that has that day, and nobody chooses for me.
 4. A civil date that I mark as after sunset gives the next Hebrew day.
 5. Fifteen and sixteen are always written as nine plus six and nine plus seven, in days and in years.
-6. The wording that I get back can be read in again, and gives the same date.
+6. The wording that I get back can be read in again, for every year in the range, and gives the same
+   date.
 7. No entry, however garbled, stops the office program.
+8. A weekday's letter that stands apart from the year never moves my date by a thousand years.
 
 ## Other rules
 - No number is a year in both calendars' ranges, so "15 Nisan 2027" and "15 Mar 5787" are refused.
@@ -47,8 +46,9 @@
 - What follows "of" is never the day, or the rest of a month's name. So "the first of Adar 2" is
   refused, as is "3rd of the 4th" in a month-first list.
 - An entry is one date. It's refused if it has a weekday, a name, a second date or a question mark.
-- A letter for the thousands that's set apart by brackets, punctuation or a spaced dash is refused,
-  since it may be a weekday. ה is the exception, as in (ה')תשפ"ז.
+- A letter for the thousands other than ה has to touch the rest of the year, or have אלפים as the next
+  word, whatever punctuation is between them. Otherwise the entry is unreadable.
+- (א') or (ב') after Adar says which Adar it is, and is never a weekday.
 - A ב or ל by itself before the month means "in", unless it could be a day: it has a mark, as in
   א' ב' תשרי, it comes after a dash or punctuation, as in כ"ט-ל, or it continues or follows a day that
   has no mark or ends in gershayim, as in כ ב or א ב. Those are refused.

@@ -61,6 +61,12 @@ UTF-8, and what comes back has a size and no zero byte after it.
 months.stet lists the spellings. It covers the Hebrew years 4000 to 6999, which are the civil years
 239 to 3239. NOTES.md has the finer rules, and the questions that are still open.
 
+The text can't settle everything, so these are fixed rules:
+- A letter that stands before the year may be a weekday. So a letter for the thousands other than ה
+  has to touch the rest of the year, as in `ד'תתקס"ה`, or be followed by `אלפים`. Otherwise the entry
+  is unreadable, as `ט"ז ניסן ו' תשפ"ז` is. ה may stand apart.
+- `(א')` or `(ב')` after Adar says which Adar it is, and is never a weekday.
+
 ## What's proved, and what's tested
 
 These are proved of `hebdate_read` itself, for every entry:

@@ -161,10 +161,10 @@ fn hebrew_entry(fields: Fields, month: Month) -> HebrewEntry {
     else numerals.read_year(fields.year.map(word => word.text))
     else fail Problem.unreadable
 
-  // A letter that's set apart may be a weekday, and not the thousands. With a five it makes no
-  // difference, since 5000 would be supplied.
-  if fields.year is [_, rest, ..] and rest.gap.is_break() and year / 1000 != 5 {
-    fail Problem.unreadable
+  // A letter that stands apart may be a weekday, unless the word for thousands comes next. With a
+  // five it makes no difference, since 5000 would be supplied.
+  if fields.year is [_, next, ..] and year / 1000 != 5 {
+    if next.text != "אלפים" or next.gap.has_of { fail Problem.unreadable }
   }
 
   HebrewEntry { year, month, day }

@@ -167,7 +167,8 @@ test "a weekday's letter isn't taken for the year's thousands" {
   text = each(`ט"ז ניסן (ו') תשפ"ז`, `י"ד ניסן, ד', תשפ"ז`, `ט"ז ניסן ו' שנת תשפ"ז`)
   expect parse(text) fails :unreadable
   expect parse(`ט"ז ניסן (ה')תשפ"ז`) == hebrew(16, :nisan, 5787)
-  expect parse(`כ' טבת, ד'-תתקס"ה`) == hebrew(20, :tevet, 4965)
+  expect parse(each(`כ' טבת, ד'-תתקס"ה`, `ט"ז ניסן ו' שנת אלפים`)) fails :unreadable
+  expect parse(each(`כ' טבת ד'-אלפים תתקס"ה`, `כ' טבת ד. אלפים תתקס"ה`)) == hebrew(20, :tevet, 4965)
 }
 
 test "the in of in 5784 doesn't choose an Adar" {

@@ -27,7 +27,7 @@ fn years(year: Year) -> List<(Text, Int)> {
   if year % 1000 == 0 { return forms }
 
   (thousands, rest) = (numerals.write(year / 1000), numerals.write(year % 1000))
-  forms.push(("{thousands} {rest}", year))
+  if year / 1000 == 5 { forms.push(("{thousands} {rest}", year)) }
   forms.push(("שנת {thousands} אלפים {rest}", year))
   if 5100 <= year <= 5999 {
     forms.push(("ה{bare(rest)}", year))
@@ -64,6 +64,14 @@ test "every year is found in each of its forms, after each Adar" {
     for (written, number) in years(year) {
       expect_found("ב' {name} {written}", :hebrew(HebrewEntry { year: number, month, day: 2 }))
     }
+  }
+}
+
+test "every year outside the 5000s is refused with a space after its thousands" {
+  for year in calendar.first_year..=calendar.last_year {
+    if year / 1000 == 5 or year % 1000 == 0 { continue }
+    text = "ב' אדר {numerals.write(year / 1000)} {numerals.write(year % 1000)}"
+    expect entry.parse(text) fails :unreadable
   }
 }
 
