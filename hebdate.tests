@@ -179,3 +179,24 @@ test "a letter for the thousands has to touch the year or be called thousands, u
     == "20 Tevet 4965 = 20 December 1204"
   expect in_english("א׳ בניסן ו׳ אלפים") == "1 Nisan 6000 = 24 March 2240"
 }
+
+test "an abbreviated Adar gives the one month that it names" {
+  expect in_english(each(`ה' אד"ר תשפ"ד`, typeset(`ה' באד"א `) + `תשפ"ד`))
+    == "5 Adar I 5784 = 14 February 2024"
+  expect in_english(each(`ה' אד"ש תשפ"ד`, `ה' אד''ב תשפ"ד`, `ה' אד"ר שני תשפ"ד`, `ה' ואד"ר תשפ"ד`))
+    == "5 Adar II 5784 = 15 March 2024"
+  expect in_english(`ה' אדר תשפ"ד`)
+    == "5 Adar I 5784 = 14 February 2024 or 5 Adar II 5784 = 15 March 2024"
+}
+
+test "an abbreviated Adar needs its gershayim, a leap year and a day that it has" {
+  expect read(`ה' אדש תשפ"ד`) fails :unknown_month
+  expect read("ה' {each(`אד"ר`, `אד"א`, `אד"ש`, `אד"ב`)} תשפ\"ה") fails :not_leap_year
+  expect read(`ל' אד"ש תשפ"ד`) fails :no_such_day
+}
+
+test "Menachem Av may be abbreviated" {
+  text = `ט' במנ"א תשפ"ד`
+  expect in_english(text) == "9 Av 5784 = 13 August 2024"
+  expect read(text).days[0].hebrew_wording.hebrew == typeset(`ט׳ באב ה׳תשפ"ד`)
+}
