@@ -61,7 +61,7 @@ test "a part of a longer name goes with its own month only" {
     for name in spellings.of_hebrew(month) {
       if month != :cheshvan { expect month_in("Mar {name}") is none }
       if month != :av { expect month_in("Menachem {name}") is none }
-      if month != :adar { expect month_in("{name} II") is none }
+      if month != :adar and name != `אד"ר` { expect month_in("{name} II") is none }
     }
   }
 
@@ -92,6 +92,39 @@ test "a name that's broken in two is a month only if it's listed that way" {
   for name in names {
     for text in broken_by(piece, name) {
       expect (text, month_in(text) is not none) == (text, listed.has(words_in(text)))
+    }
+  }
+}
+
+// Each with what its letters are when they aren't an abbreviation.
+const abbreviations: List<(Text, Month, AnyMonth?)> = [
+  ("אדר", :adar_1, :hebrew(:adar)),
+  ("אדא", :adar_1, none),
+  ("אדש", :adar_2, none),
+  ("אדב", :adar_2, none),
+  ("מנא", :av, none),
+]
+
+test "gershayim make an abbreviation just when they're before the last letter" {
+  mark = each(`"`, gershayim, "\u{201c}", "\u{201d}", "''", "׳׳", `""`, "\u{05b8}\"\u{200f}")
+  prefix = each("", "ב", "ל", "ב-", "ל ", `ב"`)
+  quote = each("", `"`, "'")
+  for (letters, month, otherwise) in abbreviations {
+    [a, b, c] = letters.char_list() else panic("each has three letters")
+    for name in ["{a}{b}{mark}{c}", "{a}{mark}{b}{mark}{c}"] {
+      expect (name, month_in("{quote}{prefix}{name}{quote}")) == (name, :hebrew(month))
+    }
+
+    for name in ["{a}{b}{c}", "{a}{mark}{b}{c}", "{a}{b}{c}{mark}"] {
+      expect (name, month_in("{prefix}{name}")) == (name, otherwise)
+    }
+  }
+}
+
+test "gershayim in the word Adar don't overrule the rest of the name" {
+  for month in [Month.adar_1, :adar_2] {
+    for name in spellings.of_hebrew(month) {
+      expect (name, month_in(name.replace("אדר", `אד"ר`))) == (name, :hebrew(month))
     }
   }
 }

@@ -25,13 +25,13 @@ pub fn of_hebrew(month: Month) -> List<Text> {
     :tevet => "Tevet, Teves, Teveth, Tebet, Tebeth, Teives, טבת"
     :shevat => "Shevat, Shvat, Sh'vat, Sh-vat, Shebat, Shevot, שבט"
     :adar => adar
-    :adar_1 => "{pairs(adar, first)}, First Adar"
-    :adar_2 => "{pairs(adar, second)}, Second Adar, {veadar}"
+    :adar_1 => "{pairs(adar, first)}, First Adar, אד\"ר, אד\"א"
+    :adar_2 => "{pairs(adar, second)}, Second Adar, {veadar}, אד\"ש, אד\"ב"
     :nisan => "Nisan, Nissan, Nison, Nisson, ניסן"
     :iyar => "Iyar, Iyyar, Iyor, אייר, איר"
     :sivan => "Sivan, Siwan, Sivon, סיון, סיוון"
     :tammuz => "Tammuz, Tamuz, Tammus, Tamus, תמוז"
-    :av => "{av}, {pairs("Menachem, Menahem, מנחם", av)}"
+    :av => "{av}, {pairs("Menachem, Menahem, מנחם", av)}, מנ\"א"
     :elul => "Elul, Ellul, אלול"
   })
 }
