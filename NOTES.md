@@ -14,14 +14,13 @@
 - **Do the lists have a month and a year with no day?** Most are refused, but some look just like a
   date. "Adar 2 5784" is read as the second of Adar, and ב-ניסן תשפ"ז as the second of Nisan. Refusing
   those would refuse real dates too.
-- **Do the lists abbreviate the months?** אד"ר is read as Adar alone, and gives both months, though it
-  often stands for Adar Rishon. אד"ש, אד"א, אד"ב and מנ"א are refused. Each could be added as a spelling.
 
 ## Rules that must always hold
 1. The Hebrew date and the civil date that I get back are the same day.
 2. I never get a date that its year doesn't have, such as 30 Kislev in a short year. It's refused,
    and not moved to a day nearby.
 3. If I write only "Adar" in a leap year, I get each month that has that day, and nobody chooses for me.
+   If I say which, in full or abbreviated, I get that one alone.
 4. A civil date that I mark as after sunset gives the next Hebrew day.
 5. Fifteen and sixteen are always written as nine plus six and nine plus seven, in days and in years.
 6. The wording that I get back can be read in again, for every year in the range, and gives the same
@@ -38,8 +37,12 @@
   sunset" changes nothing. "Evening", "night" and a time of day are refused.
 - A Hebrew date that's marked as after sunset is refused, since either of two evenings may be meant.
 - A month's name is refused if it's broken anywhere but between its parts, as in "Adar I I", or has a
-  geresh inside it, as in ב'תשרי. Gershayim are passed over, except in א"ב, which may be Adar Bet.
-- Adar I and Adar II are refused in a year that has one Adar.
+  geresh inside it, as in ב'תשרי. Gershayim are passed over, except in an abbreviation, and in א"ב,
+  which may be Adar Bet.
+- אד"ר and אד"א are Adar I, אד"ש and אד"ב are Adar II, and מנ"א is Av. Each needs gershayim before its
+  last letter, and may have ב or ל before it. In a longer name אד"ר is just the word Adar, so אד"ר שני
+  and ואד"ר are Adar II.
+- Adar I and Adar II, in full or abbreviated, are refused in a year that has one Adar.
 - With the month first, the day has to be in digits.
 - A date that's all numbers is civil. If the caller gives an order, a date that doesn't fit it is
   refused and not swapped. One that begins with its year is always year, month, day.

@@ -53,6 +53,7 @@ UTF-8, and what comes back has a size and no zero byte after it.
 | Kind | Examples |
 |-|-|
 | Letter numerals, with or without thousands, marks and vowel points | `ט"ו בניסן תשפ"ז`, `טו ניסן התשפז` |
+| The abbreviated months `אד"ר`, `אד"א`, `אד"ש`, `אד"ב` and `מנ"א` | `ה' אד"ר תשפ"ד`, `ט' במנ"א תשפ"ד` |
 | English spellings | `15 Nisan 5787`, `Teves 23rd, 5760`, `9 Menachem Av 708`, `14 Adar Sheni 5784` |
 | Civil dates | `7 January 2027`, `Jan. 7, 2027`, `2027-01-07`, `7 בינואר 2027` |
 | Civil dates after sunset | `7 Jan 2027 after sunset`, `7 בינואר 2027 אחרי השקיעה` |

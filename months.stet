@@ -54,9 +54,10 @@ pub fn named(words: [Word]) -> AnyMonth? {
   if words.any(word => is_marked_as_something_else(word.text)) { return none }
   if words.size > 1 and words[1..].any(word => word.gap.has_of) { return none }
   name = numerals.without_marks(words.map(word => word.text[..]).join(" "))
+  last = try words.last()
 
   // In Hebrew, "in" or "of" is a letter joined to the name.
-  spelled(name) else spelled(try after_any(name, ["ב", "ל"]))
+  spelled(name, last.text) else spelled(try after_any(name, ["ב", "ל"]), last.text)
 }
 
 const alef_bet = "א{gershayim}ב"
@@ -67,8 +68,28 @@ fn is_marked_as_something_else(word: Str) -> Bool {
   word.trim_suffix(gershayim).trim_suffix(geresh).contains(geresh) or word.contains(alef_bet)
 }
 
-fn spelled(name: Str) -> AnyMonth? {
+// The name has lost its marks, but its last word still has them.
+fn spelled(name: Str, last_word: Str) -> AnyMonth? {
+  if abbreviated(name) is some(month) and is_marked_as_abbreviation(last_word) {
+    return :hebrew(month)
+  }
+
   if hebrew_month(name) is some(month) { :hebrew(month) } else { :civil(try civil_month(name)) }
+}
+
+// Gershayim come before the last letter. A closing quotation mark may follow it.
+fn is_marked_as_abbreviation(word: Str) -> Bool {
+  symbols = word.char_list()
+  last_letter = symbols.find_last_where(symbol => symbol is 'א'..='ת') else return false
+  Text.from_chars(symbols[..last_letter]).ends_with(gershayim)
+}
+
+// These are short for Adar Rishon, Adar Alef, Adar Sheni, Adar Bet and Menachem Av.
+table abbreviated(letters: Str) -> Month? {
+  "אדר" or "אדא" => :adar_1
+  "אדש" or "אדב" => :adar_2
+  "מנא"          => :av
+  else           => none
 }
 
 fn hebrew_month(name: Str) -> Month? {

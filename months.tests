@@ -13,8 +13,8 @@ test month_in {
   "לאדר ראשון"  => :hebrew(:adar_1)
   "Ve-Adar"     => :hebrew(:adar_2)
   "Adar 2"      => :hebrew(:adar_2)
-  `אד"ר`        => :hebrew(:adar)
-  `אד"ש`        => none
+  `אד"ר`        => :hebrew(:adar_1)
+  `אד"ש`        => :hebrew(:adar_2)
   `אדר"ב`       => :hebrew(:adar_2)
   `"אדר ב'"`    => :hebrew(:adar_2)
   `'אלול'`      => :hebrew(:elul)
