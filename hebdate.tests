@@ -200,3 +200,9 @@ test "Menachem Av may be abbreviated" {
   expect in_english(text) == "9 Av 5784 = 13 August 2024"
   expect read(text).days[0].hebrew_wording.hebrew == typeset(`ט׳ באב ה׳תשפ"ד`)
 }
+
+test "a year with a minus sign is refused" {
+  expect read(each("-0500-01-07", "7 Jan -0500", "15 Nisan -5787")) fails :unreadable
+  expect in_english(each("- 2027-01-07", "7-Jan-2027")) == "28 Tevet 5787 = 7 January 2027"
+  expect in_english("15 Nisan - 5787") == "15 Nisan 5787 = 22 April 2027"
+}
