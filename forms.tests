@@ -233,3 +233,43 @@ test "a small word that's joined to the year or the day never changes the month"
     }
   }
 }
+
+const dashes = ["-", "\u{05be}", "\u{2010}", "\u{2011}", "\u{2012}", "\u{2013}", "\u{2014}"]
+const direction_mark = "\u{200e}"
+
+// In these a star marks the place before a year in digits, and a bar the place before another part.
+const entries_with_places = [
+  "*0500|01|13",
+  "|after sunset*2027|01|13",
+  "|13|1*2027",
+  "|7|Jan*2027",
+  "|Jan|7th*2027|after sunset",
+  "|15|Nisan*5787",
+  "|Nisan|15*787",
+  "|14|Adar|2*5784",
+  "|טו|ניסן|שנת*5787",
+  "|טו|ניסן|תשפז",
+]
+
+fn spaced(text: Str) -> Text { text.replace("*", " ").replace("|", " ") }
+
+test "a dash is refused just where it's a year's minus sign, and otherwise changes nothing" {
+  dash = each(dashes)
+  marked = each(entries_with_places)
+  wanted = entry.parse(spaced(marked))
+  pieces = [" ", "\t", dash, "/", ",", "(", `"`, direction_mark]
+  for at, place in marked.bytes {
+    if place is not '*' | '|' { continue }
+    for gap in gaps(pieces) + gaps(pieces).map(start => start + dash) {
+      if not gap.contains(dash) and not gap.contains("/") { continue }
+      before = spaced(marked[..at]) + gap
+      text = before + spaced(marked[at + 1..])
+      seen = " {before}".replace("\t", " ").replace(direction_mark, "")
+      if place == '*' and seen.ends_with(" {dash}") {
+        expect entry.parse(text) fails :unreadable
+      } else {
+        expect_found(text, wanted)
+      }
+    }
+  }
+}
