@@ -31,6 +31,8 @@
 ## Other rules
 - No number is a year in both calendars' ranges, so "15 Nisan 2027" and "15 Mar 5787" are refused.
 - A civil year needs four digits, and a civil day has to be in digits.
+- A dash that touches the front of a year in digits, and has a space or the entry's start just before
+  it, is a minus sign, and makes the entry unreadable. A slash is never one. Nor is the dash in (-5787).
 - A Hebrew entry gets the civil date of its daylight, and not of the evening before.
 - A civil entry that's marked as after sunset keeps its civil date, and its wording keeps the mark.
 - The mark is "after sunset" or "after sundown", or the Hebrew, at the start or the end. "Before

@@ -156,7 +156,7 @@ fn leading_month(words: [Word]) -> (AnyMonth, Size)? {
 
 fn hebrew_entry(fields: Fields, month: Month) -> HebrewEntry {
   day = fields.day.to_int() else numerals.read(fields.day) else fail Problem.unreadable
-  in_digits = if fields.year is [word] { word.text.to_int() } else { none }
+  in_digits = if fields.year is [word] { year_in_digits(word) } else { none }
   year = in_digits
     else numerals.read_year(fields.year.map(word => word.text))
     else fail Problem.unreadable
@@ -172,12 +172,12 @@ fn hebrew_entry(fields: Fields, month: Month) -> HebrewEntry {
 
 fn civil_entry(fields: Fields, month: time.Month, is_after_sunset: Bool) -> CivilEntry {
   [year] = fields.year else fail Problem.unreadable
-  CivilEntry { year: civil_year(year.text), month, day: number(fields.day), is_after_sunset }
+  CivilEntry { year: civil_year(year), month, day: number(fields.day), is_after_sunset }
 }
 
 fn numeric_entry(a: Word, b: Word, c: Word, order: Order, is_after_sunset: Bool) -> CivilEntry {
   is_year_first = a.text.size >= 4
-  year = civil_year(if is_year_first { a.text } else { c.text })
+  year = civil_year(if is_year_first { a } else { c })
   (first, second) = if is_year_first { (b, c) } else { (a, b) }
   pair_order = if is_year_first { Order.month_first } else { order }
   (day, month) = day_and_month(number(first.text), number(second.text), pair_order)
@@ -210,10 +210,15 @@ fn day_and_month(first: Int, second: Int, order: Order) -> (Int, Int) {
   }
 }
 
-fn civil_year(word: Str) -> Int {
-  year = number(word)
-  if word.size < 4 { fail Problem.short_year }
+fn civil_year(word: Word) -> Int {
+  year = year_in_digits(word) else fail Problem.unreadable
+  if word.text.size < 4 { fail Problem.short_year }
   year
+}
+
+// No year is negative, and without its sign it would be another year.
+fn year_in_digits(word: Word) -> Int? {
+  if word.gap.ends_in_minus { none } else { word.text.to_int() }
 }
 
 fn number(word: Str) -> Int { word.to_int() else fail Problem.unreadable }

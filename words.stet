@@ -49,14 +49,18 @@ pub data Gap {
   has_punctuation: Bool = false,
   // The parser sets this when it drops a word for "of", "of the month" or "the year of".
   has_of: Bool = false,
+  // True if it ends in a dash, other than a slash, with a space or the entry's start before it.
+  ends_in_minus: Bool = false,
 }
 
+// Returns this gap followed by the other.
 pub fn Gap.plus(self, other: Gap) -> Gap {
   Gap {
     has_space: @has_space or other.has_space,
     has_dash: @has_dash or other.has_dash,
     has_punctuation: @has_punctuation or other.has_punctuation,
     has_of: @has_of or other.has_of,
+    ends_in_minus: other.ends_in_minus,
   }
 }
 
@@ -76,7 +80,7 @@ pub fn split(text: Str) -> List<Word>? {
     found.size <= max_symbols and every each in found { each.text.size <= 4 * max_symbols }
   }
 
-  var words = List<Word>(), word = "", word_kind = Kind.space, symbols = 0
+  var words = List<Word>(), word = "", last_kind = Kind.space, symbols = 0
   var gap_before = Gap {}, gap_after = Gap {}
   for typed in text.chars {
     invariant 0 <= symbols <= max_symbols and word.size <= 4 * symbols
@@ -88,21 +92,22 @@ pub fn split(text: Str) -> List<Word>? {
     if symbols > max_symbols { return none }
     match kind {
       :ignored => {}
-      :single_mark if word_kind == :hebrew => word.add(geresh)
-      :double_mark if word_kind == :hebrew => word.add(gershayim)
-      :single_mark if word_kind == :latin => {}  // As in Sh'vat.
+      :single_mark if last_kind == :hebrew => word.add(geresh)
+      :double_mark if last_kind == :hebrew => word.add(gershayim)
+      :single_mark if last_kind == :latin => {}  // As in Sh'vat.
       :single_mark | :double_mark | :space | :punctuation | :dash => {
         gap_after = gap_after.plus(gap_of(kind))
-        word_kind = :space
+        gap_after.ends_in_minus = kind == :dash and symbol != '/' and last_kind == :space
+        last_kind = kind
       }
       :digit | :latin | :hebrew => {
-        if kind != word_kind {
+        if kind != last_kind {
           finish(edit word, gap_before, edit words)
           gap_before = replace(edit gap_after, Gap {})
         }
 
         word.push_char(symbol)
-        word_kind = kind
+        last_kind = kind
       }
     }
   }

@@ -47,6 +47,11 @@ test "a word has just the gap before it" {
   expect last_gap("1 - (2)") == Gap { has_space: true, has_dash: true, has_punctuation: true }
 }
 
+test "a minus sign is a dash that has a space before it and nothing after it" {
+  expect last_gap(each("-1", "1 -2", "1 - -2", "\u{feff}-\u{200e}1"))?.ends_in_minus == true
+  expect last_gap(each("1-2", "1 - 2", "1 --2", "1 (-2)", "1 /2", "-1st"))?.ends_in_minus == false
+}
+
 // Every character that does the same as a sample one, between two Hebrew letters.
 fn acting_like(sample: Str) -> Text {
   wanted = joined("א{sample}ב")
