@@ -206,3 +206,8 @@ test "a year with a minus sign is refused" {
   expect in_english(each("- 2027-01-07", "7-Jan-2027")) == "28 Tevet 5787 = 7 January 2027"
   expect in_english("15 Nisan - 5787") == "15 Nisan 5787 = 22 April 2027"
 }
+
+test "th after a year isn't an ordinal's ending" {
+  expect read(each("16 Nisan 5787 Th", "7 Jan 2027th")) fails :unreadable
+  expect in_english(each("15th Nisan 5787", "15 th Nisan 5787")) == "15 Nisan 5787 = 22 April 2027"
+}
