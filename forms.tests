@@ -273,3 +273,33 @@ test "a dash is refused just where it's a year's minus sign, and otherwise chang
     }
   }
 }
+
+test "an ordinal's ending is dropped after one or two digits, and is unreadable anywhere else" {
+  ending = each("st", "nd", "rd", "th", "Th")
+  gap = each("", " ", ", ", "-")
+  plain = each(
+    "7 Nisan 787",
+    "016 Nisan 5787",
+    "the 15 of Nisan 5787",
+    "Adar 2 14 5784",
+    "ז ניסן ה תשפז",
+    "7 Jan 2027 after sunset",
+    "2027 01 7",
+    "13 004 1985",
+  )
+  parts = plain.words().map(word => "{word}")
+  expect entry.parse("{ending} {plain}") fails :unreadable
+  for at, part in parts {
+    is_number = part.to_int() is not none
+    var with_ending = copy parts
+    with_ending[at].add(if is_number { gap + ending } else { "{gap} {ending}" })
+    if is_number and part.size <= 2 {
+      expect_found(with_ending.join(" "), entry.parse(plain))
+    } else {
+      expect entry.parse(with_ending.join(" ")) fails :unreadable
+    }
+
+    with_ending[at].add(" {ending}")
+    expect entry.parse(with_ending.join(" ")) fails :unreadable
+  }
+}
