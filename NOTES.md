@@ -50,6 +50,8 @@
   refused and not swapped. One that begins with its year is always year, month, day.
 - What follows "of" is never the day, or the rest of a month's name. So "the first of Adar 2" is
   refused, as is "3rd of the 4th" in a month-first list.
+- St, nd, rd and th are an ordinal's ending only after a number of one or two digits. Elsewhere they
+  make the entry unreadable.
 - An entry is one date. It's refused if it has a weekday, a name, a second date or a question mark.
 - A letter for the thousands other than ה has to touch the rest of the year, or have אלפים as the next
   word, whatever punctuation is between them. Otherwise the entry is unreadable.

@@ -47,10 +47,13 @@ fn is_digits(word: Str) -> Bool { word.bytes.all(byte => byte.is_digit()) }
 fn without_fillers(words: [Word]) -> List<Word> {
   var kept = List<Word>(), gap = Gap {}
   for at, word in words {
-    is_ordinal = word.text is "st" | "nd" | "rd" | "th" and at > 0 and is_digits(words[at - 1].text)
     gap = gap.plus(word.gap)
-    if is_ordinal { continue }
     match numerals.without_marks(word.text) {
+      "st" | "nd" | "rd" | "th" => {
+        // After a year, "Th" is more likely a weekday.
+        is_ordinal = at > 0 and is_digits(words[at - 1].text) and words[at - 1].text.size <= 2
+        if not is_ordinal { fail Problem.unreadable }
+      }
       "the" | "לפק" => {}
       "of" | "לחודש" | "בחודש" | "שנת" => gap.has_of = true
       else => kept.push(Word { ..word, gap: replace(edit gap, Gap {}) })

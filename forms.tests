@@ -39,10 +39,13 @@ fn years(year: Year) -> List<(Text, Int)> {
   forms
 }
 
+fn found_in(text: Str, order: Order = :unknown) -> Entry? {
+  entry.parse(text, order) catch _ { none }
+}
+
 // With none, this expects the text to be refused.
 fn expect_found(text: Str, wanted: Entry?, order: Order = :unknown) {
-  found: Entry? = entry.parse(text, order) catch _ { none }
-  expect (text, found) == (text, wanted)
+  expect (text, found_in(text, order)) == (text, wanted)
 }
 
 test "every day is found beside every spelling of every Hebrew month" {
@@ -288,13 +291,16 @@ test "an ordinal's ending is dropped after one or two digits, and is unreadable 
     "13 004 1985",
   )
   parts = plain.words().map(word => "{word}")
+  expect found_in(plain) is not none
   expect entry.parse("{ending} {plain}") fails :unreadable
   for at, part in parts {
     is_number = part.to_int() is not none
     var with_ending = copy parts
     with_ending[at].add(if is_number { gap + ending } else { "{gap} {ending}" })
     if is_number and part.size <= 2 {
-      expect_found(with_ending.join(" "), entry.parse(plain))
+      var without = copy parts
+      without[at].add(gap)
+      expect_found(with_ending.join(" "), found_in(without.join(" ")))
     } else {
       expect entry.parse(with_ending.join(" ")) fails :unreadable
     }
