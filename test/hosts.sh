@@ -26,3 +26,8 @@ grep -q '12 Nisan 5745' dist/output.txt
 echo 3/4/1985 | expect_status 0 dist/datelist --month-first
 grep -q '11 Adar 5745' dist/output.txt
 expect_status 2 dist/datelist --sideways < /dev/null
+
+# A list from Windows may begin with a byte-order mark, and then a blank line.
+mark=$(printf '\357\273\277')
+printf '%s\r\n15 Nisan 5787\n' "$mark" | expect_status 0 dist/datelist
+[ "$(cut -f 1,2 dist/output.txt)" = "$(printf '2\t15 Nisan 5787')" ]
