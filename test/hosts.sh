@@ -31,3 +31,15 @@ expect_status 2 dist/datelist --sideways < /dev/null
 mark=$(printf '\357\273\277')
 printf '%s\r\n15 Nisan 5787\n' "$mark" | expect_status 0 dist/datelist
 [ "$(cut -f 1,2 dist/output.txt)" = "$(printf '2\t15 Nisan 5787')" ]
+
+# Whatever a list begins with, the mark changes neither its rows nor its status.
+for first in '' ' ' '\t \r' '1 Av 5787' '1 Av' '-0500-01-07' '\000' '\357\273'; do
+  for rest in '' '\n' '\r\n\n15 Nisan 5787\n' '\n30 Kislev 5784\n'; do
+    printf -- "$first$rest" > dist/plain.txt
+    printf -- "$mark$first$rest" > dist/marked.txt
+    plain_status=0
+    dist/datelist < dist/plain.txt > dist/plain.expected || plain_status=$?
+    expect_status $plain_status dist/datelist < dist/marked.txt
+    diff dist/plain.expected dist/output.txt
+  done
+done
