@@ -69,3 +69,5 @@
   reorderings such as תשד"מ and ח"י, are read too, and are written back in the regular form.
 - Hebrew wording always has the thousands, uses the true geresh and gershayim, and has no final
   letters in its numerals.
+- `datelist` skips a blank line, though it counts it. A byte-order mark at the start of the list
+  doesn't stop the first line from being blank.

@@ -33,6 +33,12 @@ static bool print_entry(long line_number, hebdate_Bytes entry, hebdate_Order ord
   return true;
 }
 
+// The first line may have a byte-order mark, which is no part of the list.
+static bool is_blank(long line_number, const char *line, size_t size) {
+  size_t start = line_number == 1 && strncmp(line, "\xef\xbb\xbf", 3) == 0 ? 3 : 0;
+  return start + strspn(line + start, " \t\r\n") == size;
+}
+
 int main(int argc, char **argv) {
   hebdate_Order order = hebdate_Order_unknown;
   if (argc == 2 && strcmp(argv[1], "--day-first") == 0) {
@@ -49,7 +55,7 @@ int main(int argc, char **argv) {
   size_t capacity = 0;
   ssize_t size;
   for (long line_number = 1; (size = getline(&line, &capacity, stdin)) >= 0; line_number++) {
-    if (strspn(line, " \t\r\n") == (size_t)size) continue;
+    if (is_blank(line_number, line, (size_t)size)) continue;
     hebdate_Bytes entry = {.data = (const uint8_t *)line, .size = (size_t)size};
     if (!print_entry(line_number, entry, order)) status = 1;
   }
