@@ -1,19 +1,8 @@
 # Notes
 
 ## Open questions
-- **Are any of the civil dates Julian?** Records from the Russian Empire often are, and would be 12 or
-  13 days out. All civil dates are taken as Gregorian, even before 1582.
-- **Should 30 Adar in a leap year give both months?** The spec says that Adar alone does, but Adar II
-  has 29 days. Only Adar I is returned.
-- **What does a year such as 87 or פ"ז mean?** Supplying only the thousands would give 5087, which is
-  1327, where the writer probably meant 5787. A year below 100 is refused.
-- **Do the lists have dates with no year?** They're refused, since there's no year to check them
-  against and no civil date to give.
-- **Do the lists have dates that span two days, such as 1-2 Tishrei?** They're refused. Giving both
-  days would need a way to tell them from the two Adars.
-- **Do the lists have a month and a year with no day?** Most are refused, but some look just like a
-  date. "Adar 2 5784" is read as the second of Adar, and ב-ניסן תשפ"ז as the second of Nisan. Refusing
-  those would refuse real dates too.
+- **Does a weekday ever follow a date that ends in its day?** In "2027-01-07 Th" the "Th" comes after
+  two digits, so it's taken for an ordinal's ending and dropped, whichever weekday that date is.
 
 ## Rules that must always hold
 1. The Hebrew date and the civil date that I get back are the same day.
@@ -29,6 +18,10 @@
 8. A weekday's letter that stands apart from the year never moves my date by a thousand years.
 
 ## Other rules
+- Civil dates are Gregorian, even before 1582.
+- 30 Adar in a leap year gives only Adar I, since Adar II has 29 days.
+- A year below 100, a date with no year, and a date that spans two days are refused.
+- Every entry is taken to have a day, so "Adar 2 5784" is the second of Adar.
 - No number is a year in both calendars' ranges, so "15 Nisan 2027" and "15 Mar 5787" are refused.
 - A civil year needs four digits, and a civil day has to be in digits.
 - A dash that touches the front of a year in digits, and has a space or the entry's start just before

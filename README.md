@@ -62,10 +62,11 @@ UTF-8, and what comes back has a size and no zero byte after it.
 months.stet lists the spellings. It covers the Hebrew years 4000 to 6999, which are the civil years
 239 to 3239. NOTES.md has the finer rules, and the questions that are still open.
 
-The text can't settle everything, so these are fixed rules:
+The text can't settle everything, so the library has these limits:
 - A letter that stands before the year may be a weekday. So a letter for the thousands other than ה
   has to touch the rest of the year, as in `ד'תתקס"ה`, or be followed by `אלפים`. Otherwise the entry
   is unreadable, as `ט"ז ניסן ו' תשפ"ז` is. ה may stand apart.
+- Every entry is taken to have a day, so `Adar 2 5784` is the second of Adar, and not Adar II.
 - `(א')` or `(ב')` after Adar says which Adar it is, and is never a weekday.
 
 ## What's proved, and what's tested
@@ -97,8 +98,9 @@ The proofs take the calendar, the parser and the wording as they are. These are 
   agree with a checksum of ICU's Hebrew calendar.
 - Finding the day, the month, the year and the sunset mark in an entry's text. Each month's spellings
   are checked against a second list in spellings.tests, so add a new one there too. forms.tests writes
-  known dates in the forms above, and expects them back. It also adds a second day, a weekday or a
-  small word, and expects no other date.
+  known dates in the forms above, and expects them back. It also adds a second day, a weekday, a
+  small word, a dash or an ordinal's ending, and expects no other date.
+- That a weekday's letter isn't taken for the thousands, and which month an abbreviation names.
 - Which reason is given for a refusal.
 - What the wording says, including the letters for 15 and 16 as they're printed. All four wordings of
   every day, and the civil ones of every evening, match a plain version in C and read back as that day.

@@ -178,3 +178,9 @@ test "the in of in 5784 doesn't choose an Adar" {
     each("14 אדר ב 5784", "14-אדר-ב-5784", "14 אדר ב'-5784", "14 אדר ב - 5784", "14 אדר ב,5784")
   expect parse(text) == hebrew(14, :adar_2, 5784)
 }
+
+test "an entry is taken to have a day, and a letter after Adar to say which Adar it is" {
+  expect parse("Adar 2 5784") == hebrew(2, :adar, 5784)
+  expect parse(`ה' אדר (א') תשפ"ד`) == hebrew(5, :adar_1, 784)
+  expect parse(each(`ה' אדר (ב') תשפ"ד`, `ה' אד"ר (ב') תשפ"ד`)) == hebrew(5, :adar_2, 784)
+}
