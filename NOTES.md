@@ -1,13 +1,12 @@
 # Notes
 
 ## Open questions
-- **Does a weekday ever follow a date that ends in its day?** In "2027-01-07 Th" the "Th" comes after
-  two digits, so it's taken for an ordinal's ending and dropped, whichever weekday that date is.
+None.
 
 ## Rules that must always hold
 1. The Hebrew date and the civil date that I get back are the same day.
-2. I never get a date that its year doesn't have, such as 30 Kislev in a short year. It's refused,
-   and not moved to a day nearby.
+2. I never get a date that its year doesn't have, such as 30 Kislev in a short year. An entry with
+   such a date is refused, and not moved to a day nearby, even when I ask for its anniversaries.
 3. If I write only "Adar" in a leap year, I get each month that has that day, and nobody chooses for me.
    If I say which, in full or abbreviated, I get that one alone.
 4. A civil date that I mark as after sunset gives the next Hebrew day.
@@ -16,6 +15,11 @@
    date.
 7. No entry, however garbled, stops the office program.
 8. A weekday's letter that stands apart from the year never moves my date by a thousand years.
+9. Nobody is missed or listed twice. Every later year has a day for each accepted entry, and spans
+   that follow one another give, between them, exactly the days that asking year by year gives within
+   those dates.
+10. A day that's one of several candidates is never shown as the only one.
+11. Each anniversary's Hebrew date, daylight and evening read back as the same Hebrew day.
 
 ## Other rules
 - Civil dates are Gregorian, even before 1582.
@@ -44,7 +48,7 @@
 - What follows "of" is never the day, or the rest of a month's name. So "the first of Adar 2" is
   refused, as is "3rd of the 4th" in a month-first list.
 - St, nd, rd and th are an ordinal's ending only after a number of one or two digits. Elsewhere they
-  make the entry unreadable.
+  make the entry unreadable. So the "Th" of "2027-01-07 Th" is dropped, whichever weekday that is.
 - An entry is one date. It's refused if it has a weekday, a name, a second date or a question mark.
 - A letter for the thousands other than ה has to touch the rest of the year, or have אלפים as the next
   word, whatever punctuation is between them. Otherwise the entry is unreadable.
@@ -62,5 +66,20 @@
   reorderings such as תשד"מ and ח"י, are read too, and are written back in the regular form.
 - Hebrew wording always has the thousands, uses the true geresh and gershayim, and has no final
   letters in its numerals.
+- An anniversary is the same day of the same month as the entry's Hebrew date, so a sunset mark
+  counts. The first is in the next Hebrew year, and having none isn't a refusal.
+- The Adar of a one-Adar year gives both Adars in a leap year. Adar I or Adar II gives that month alone
+  in a leap year, and Adar in other years. An entry that may mean either gives the days for both, each
+  once.
+- In a year without it, 30 Cheshvan gives 29 Cheshvan and 1 Kislev, 30 Kislev gives 29 Kislev and
+  1 Tevet, and 30 Adar I gives 30 Shevat, 29 Adar and 1 Nisan.
+- Anniversaries come in date order. A span includes both ends, and holds a day if it holds its
+  daylight. A candidate keeps its place and count even when the others fall outside the span.
+- The year to search is given in full, from 4000 to 6999, and a span's ends are real dates from
+  0239-09-16 to 3239-09-19. Anything else is refused whatever the entry, as is a span that ends before
+  it begins.
+- `datelist` takes a year in digits alone, and a span's end only as YYYY-MM-DD, with its zeros. For a
+  malformed or refused one, half a span, a repeated option, two orders, or both a year and a span, it
+  prints a message on standard error and no rows, and exits with 2.
 - `datelist` skips a blank line, though it counts it. A byte-order mark at the start of the list
   doesn't stop the first line from being blank.
