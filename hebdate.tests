@@ -211,3 +211,8 @@ test "th after a year isn't an ordinal's ending" {
   expect read(each("16 Nisan 5787 Th", "7 Jan 2027th")) fails :unreadable
   expect in_english(each("15th Nisan 5787", "15 th Nisan 5787")) == "15 Nisan 5787 = 22 April 2027"
 }
+
+test "th after a date that ends in its day is dropped, whichever weekday that is" {
+  expect in_english("2027-01-07 Th") == "28 Tevet 5787 = 7 January 2027"
+  expect in_english("2027-01-08 Th") == "29 Tevet 5787 = 8 January 2027"
+}
