@@ -4,6 +4,7 @@ import ./calendar { Year, YearShape }
 import ./entry { Order }
 import ./problem { Problem }
 import ./reading { Reading }
+import ./span as spans { Span, SpanEnd, SpanProblem }
 
 must not panic
 
@@ -43,3 +44,14 @@ export fn year_shape(year: Int) -> YearShape? {
 
   calendar.shape(try Year.of(year))
 }
+
+// Returns all the days of a Hebrew year, which is given in full.
+export fn year_span(year: Int) -> Span fails SpanProblem { spans.of_year(year) }
+
+// Returns the days that have their daylight from one civil date to another, including both.
+export fn civil_span(from: SpanEnd, to: SpanEnd) -> Span fails SpanProblem {
+  spans.between(from, to)
+}
+
+// Says in English why a year or a span was refused. The text is static, and isn't freed.
+export fn explain_span(problem: SpanProblem) -> Str { problem.message }
