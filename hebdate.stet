@@ -1,5 +1,6 @@
 // Reads and writes Hebrew calendar dates, for a program in C.
 
+import ./anniversary { Anniversary }
 import ./calendar { Year, YearShape }
 import ./entry { Order }
 import ./problem { Problem }
@@ -55,3 +56,10 @@ export fn civil_span(from: SpanEnd, to: SpanEnd) -> Span fails SpanProblem {
 
 // Says in English why a year or a span was refused. The text is static, and isn't freed.
 export fn explain_span(problem: SpanProblem) -> Str { problem.message }
+
+// Lists an entry's anniversaries in date order, within a span that `year_span` or `civil_span`
+// gave. The entry is read, or refused, just as `read` does it, and the list may be empty. In C,
+// free the result's `ok` with hebdate_drop_AnniversaryList.
+export fn anniversaries(bytes: [u8], order: Order, span: Span) -> List<Anniversary> fails Problem {
+  anniversary.in_span(read(bytes, order), span)
+}
