@@ -43,3 +43,87 @@ for first in '' ' ' '\t \r' '1 Av 5787' '1 Av' '-0500-01-07' '\000' '\357\273'; 
     diff dist/plain.expected dist/output.txt
   done
 done
+
+# Expects the last command to have printed just these rows, with a tab for each " | ".
+expect_rows() {
+  for row in "$@"; do printf '%s\n' "$row"; done | sed "s/ | /$(printf '\t')/g" > dist/rows.expected
+  diff dist/rows.expected dist/output.txt
+}
+
+# The same, for just the line number, the English dates, the weekday, the years and the note.
+expect_short_rows() {
+  cut -f 1,2,4,6,9,10 dist/output.txt > dist/short.txt
+  mv dist/short.txt dist/output.txt
+  expect_rows "$@"
+}
+
+printf '3 Tevet 5741\nDec 10, 1980 after sunset\n' | expect_status 0 dist/datelist --year 5787
+expect_rows \
+  '1 | 3 Tevet 5787 | ג׳ בטבת ה׳תשפ״ז | 13 December 2026 | 13 בדצמבר 2026 | Sunday | 12 December 2026, after sunset | 12 בדצמבר 2026, אחרי השקיעה | 46 | only day' \
+  '2 | 4 Tevet 5787 | ד׳ בטבת ה׳תשפ״ז | 14 December 2026 | 14 בדצמבר 2026 | Monday | 13 December 2026, after sunset | 13 בדצמבר 2026, אחרי השקיעה | 46 | only day'
+
+# Rows keep the list's order and its line numbers, past blank lines and refused entries.
+printf '%s\n14 Adar 5784\n30 Kislev 5784\n\n1 Av 5787\n30 Cheshvan 5785\n' "$mark" |
+  expect_status 1 dist/datelist --year 5787
+expect_short_rows \
+  '2 | 14 Adar I 5787 | 21 February 2027 | Sunday | 3 | 1 of 2, two Adars' \
+  '2 | 14 Adar II 5787 | 23 March 2027 | Tuesday | 3 | 2 of 2, two Adars' \
+  '3 | refused: that year has no such date' \
+  '6 | 30 Cheshvan 5787 | 10 November 2026 | Tuesday | 2 | only day'
+
+echo 30 Adar 5784 | expect_status 0 dist/datelist --year 5788
+expect_short_rows \
+  '1 | 30 Shevat 5788 | 27 February 2028 | Sunday | 4 | 1 of 3, no thirtieth' \
+  '1 | 29 Adar 5788 | 27 March 2028 | Monday | 4 | 2 of 3, no thirtieth' \
+  '1 | 1 Nisan 5788 | 28 March 2028 | Tuesday | 4 | 3 of 3, no thirtieth'
+
+echo 14 Adar 5785 | expect_status 0 dist/datelist --from 2027-03-01 --to 2027-03-31
+expect_short_rows '1 | 14 Adar II 5787 | 23 March 2027 | Tuesday | 2 | 2 of 2, two Adars'
+echo 10 Tevet 5741 | expect_status 0 dist/datelist --from 2027-01-01 --to 2027-12-31
+expect_rows
+
+printf '%s Tevet 5741\n' 3 4 5 6 7 8 9 | expect_status 0 dist/datelist --year 5787
+[ "$(cut -f 6 dist/output.txt | tr '\n' ' ')" = 'Sunday Monday Tuesday Wednesday Thursday Friday Saturday ' ]
+
+for options in '--year 5742 --day-first' '--day-first --year 5742' \
+  '--to 1981-12-29 --day-first --from 1981-12-29'; do
+  echo 10/12/1980 | expect_status 0 dist/datelist $options
+  expect_short_rows '1 | 3 Tevet 5742 | 29 December 1981 | Tuesday | 1 | only day'
+done
+echo 12/10/1980 | expect_status 0 dist/datelist --year 5742 --month-first
+expect_short_rows '1 | 3 Tevet 5742 | 29 December 1981 | Tuesday | 1 | only day'
+
+echo 1 Tishrei 4000 | expect_status 0 dist/datelist --from 0239-09-16 --to 3239-09-19
+[ "$(wc -l < dist/output.txt)" -eq 2999 ]
+
+datelist_saving_message() { dist/datelist "$@" 2> dist/message.txt; }
+
+# Bad options get a message and no rows, whatever the list.
+expect_bad_options() {
+  for list in /dev/null hosts/c/sample.txt; do
+    expect_status 2 datelist_saving_message "$@" < $list
+    expect_rows
+    grep -q datelist dist/message.txt
+  done
+}
+
+# The last two are 5787 more than 2^32 and 2^64.
+for year in 787 3999 7000 5787x '' ' 5787' +5787 -5787 5787.0 4294973083 18446744073709557403; do
+  expect_bad_options --year "$year"
+done
+for end in 2027-02-29 2027-13-01 0239-09-15 3239-09-20 '' 2027 2027-03 2027-3-1 239-09-16 2027/03/01 \
+  2027-03-01x 2027-03-011 2027-+3-01 ' 2027-03-01'; do
+  expect_bad_options --from "$end" --to 3239-09-19
+  expect_bad_options --from 0239-09-16 --to "$end"
+done
+march='--from 2027-03-01 --to 2027-03-31'
+for options in '--from 2027-03-01' '--to 2027-03-31' --year '--from 2027-03-01 --to' \
+  '--year --day-first' "--year 5787 $march" '--year 5787 --to 2027-03-31' '--year 5787 --year 5787' \
+  "$march --from 2027-03-01" "$march --to 2027-03-31" '--year 5787 --day-first --day-first' \
+  '--day-first --month-first' '--year 5787 5788'; do
+  expect_bad_options $options
+done
+expect_bad_options --from 2027-02-29 --to 2027-03-31
+expect_bad_options --from 3239-01-01 --to 3239-09-20
+expect_bad_options --from 2027-03-02 --to 2027-03-01
+[ "$(cat dist/message.txt)" = 'datelist: the span ends before it begins' ]
