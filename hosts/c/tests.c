@@ -162,9 +162,73 @@ static void test_long_entries(void) {
   assert(read_long("14 Adar 5784", "\u200f", "") == ACCEPTED);
 }
 
+// Expects an anniversary's dates and weekday to agree with the C library's calendar, and all six of
+// its wordings to read back as its Hebrew date. Returns its day since 1970.
+static time_t expect_one_day(const hebdate_Anniversary *day) {
+  struct tm civil = {.tm_year = (int)day->civil.year - 1900, .tm_mon = (int)day->civil.month - 1,
+                     .tm_mday = (int)day->civil.day};
+  time_t number = timegm(&civil) / 86400;
+  assert(day->weekday == civil.tm_wday);
+
+  hebdate_Dates daytime = {.hebrew = day->hebrew, .civil = day->civil,
+                           .hebrew_wording = day->hebrew_wording, .civil_wording = day->civil_wording};
+  hebdate_Dates evening = {.hebrew = day->hebrew, .civil = day->evening, .is_after_sunset = true,
+                           .civil_wording = day->evening_wording};
+  expect_hebrew_wording(&daytime);
+  expect_civil_wording(&daytime);
+  expect_civil_wording(&evening);
+  return number;
+}
+
+// Goes through an entry's anniversaries in the whole range. They have to be in order, with all the
+// candidates of each later year, and leave no memory behind.
+static void expect_every_year(const char *entry, int64_t entry_year) {
+  hebdate_SpanEnd from = {.year = 239, .month = 9, .day = 16}, to = {.year = 3239, .month = 9, .day = 19};
+  hebdate_SpanOrSpanProblem span = hebdate_civil_span(&from, &to);
+  assert(span.kind == hebdate_SpanOrSpanProblem_ok);
+
+  hebdate_Heap heap = {0};
+  hebdate_Bytes bytes = {.data = (const uint8_t *)entry, .size = strlen(entry)};
+  hebdate_AnniversaryListOrProblem result;
+  assert(hebdate_TRY(&heap, result = hebdate_anniversaries(bytes, hebdate_Order_unknown, &span.ok)) ==
+         hebdate_RETURNED);
+  assert(result.kind == hebdate_AnniversaryListOrProblem_ok);
+
+  size_t at = 0;
+  time_t previous = -631977;
+  for (int64_t year = entry_year + 1; year <= hebdate_last_year; year++) {
+    int64_t count = 0;
+    while (at + count < result.ok.size && result.ok.data[at + count].hebrew.year == year) count++;
+    assert(count > 0);
+    for (int64_t place = 1; place <= count; place++) {
+      const hebdate_Anniversary *day = &result.ok.data[at++];
+      assert(day->years == year - entry_year && day->place == place && day->count == count);
+      assert((day->choice == hebdate_Choice_only_day) == (count == 1));
+      time_t number = expect_one_day(day);
+      assert(number > previous);
+      previous = number;
+    }
+  }
+
+  assert(at == result.ok.size);
+  assert(hebdate_TRY(&heap, hebdate_drop_AnniversaryList(&result.ok)) == hebdate_RETURNED);
+  assert(heap.size == 0);
+}
+
+static void test_anniversaries(void) {
+  expect_every_year("1 Tishrei 4000", 4000);
+  expect_every_year("29 Elul 4000", 4000);
+  expect_every_year("14 Adar 4000", 4000);
+  expect_every_year("14 Adar 4001", 4001);
+  expect_every_year("30 Adar I 4001", 4001);
+  expect_every_year("30 Cheshvan 4000", 4000);
+  expect_every_year("30 Kislev 4000", 4000);
+}
+
 int main(void) {
   test_fields();
   test_every_day();
   test_bad_input();
   test_long_entries();
+  test_anniversaries();
 }
