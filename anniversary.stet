@@ -34,7 +34,7 @@ pub data Anniversary {
 }
 
 pub fn in_span(entry: Reading, span: Span) -> List<Anniversary> {
-  require not entry.days.is_empty()
+  proved require entry.is_one_day_or_either_adar()
 
   original = entry.days[0].hebrew
 

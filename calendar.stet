@@ -211,6 +211,22 @@ pub proof fn each_day_has_one_date(a: HebrewDate, b: HebrewDate) {
   months_do_not_overlap(a.year, b.month, a.month)
 }
 
+pub spec fn HebrewDate.is_before(self, other: HebrewDate) -> Bool {
+  @year < other.year
+    or (@year == other.year and Int(@month) < Int(other.month))
+    or (@year == other.year and @month == other.month and @day < other.day)
+}
+
+// Day numbers run in the order of years, months and days.
+pub proof fn numbers_keep_order(a: HebrewDate, b: HebrewDate) {
+  claim a.is_before(b) == (a.day_number() < b.day_number())
+
+  is_within_its_year(a)
+  is_within_its_year(b)
+  months_do_not_overlap(a.year, a.month, b.month)
+  months_do_not_overlap(a.year, b.month, a.month)
+}
+
 proof fn is_within_its_year(date: HebrewDate) {
   claim new_year(date.year) <= date.day_number() < new_year(date.year + 1)
 }

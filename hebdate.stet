@@ -1,7 +1,7 @@
 // Reads and writes Hebrew calendar dates, for a program in C.
 
 import ./anniversary { Anniversary }
-import ./calendar { Year, YearShape }
+import ./calendar { HebrewDate, Year, YearShape }
 import ./entry { Order }
 import ./problem { Problem }
 import ./reading { Reading }
@@ -18,7 +18,9 @@ export fn read(bytes: [u8], order: Order = :unknown) -> Reading fails Problem {
     1 <= result.days.size <= 2 and every day in result.days { day.is_one_day() }
   }
 
-  claim if succeeds { result.is_consistent() }
+  claim if succeeds {
+    result.is_consistent() and result.is_one_day_or_either_adar()
+  }
 
   // Whatever date is found in the text, it's accepted exactly if it's real, and it's what comes
   // back.
@@ -47,10 +49,25 @@ export fn year_shape(year: Int) -> YearShape? {
 }
 
 // Returns all the days of a Hebrew year, which is given in full.
-export fn year_span(year: Int) -> Span fails SpanProblem { spans.of_year(year) }
+export fn year_span(year: Int) -> Span fails SpanProblem {
+  claim succeeds == (4000 <= year <= 6999)
+  claim if succeeds {
+    every date: HebrewDate { result.holds(date) == (date.year == year) }
+  }
+
+  spans.of_year(year)
+}
 
 // Returns the days that have their daylight from one civil date to another, including both.
 export fn civil_span(from: SpanEnd, to: SpanEnd) -> Span fails SpanProblem {
+  claim if from.day_number() is some(first) and to.day_number() is some(last) and first <= last {
+    succeeds and every date: HebrewDate {
+      result.holds(date) == (first <= date.civil().day_number() <= last)
+    }
+  } else {
+    fails
+  }
+
   spans.between(from, to)
 }
 

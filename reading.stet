@@ -42,6 +42,16 @@ pub spec fn Reading.is_consistent(self) -> Bool {
   }
 }
 
+// There's one day, or else the same day of both Adars.
+pub spec fn Reading.is_one_day_or_either_adar(self) -> Bool {
+  @days.size == 1
+    or (@days is [first, second]
+      and first.hebrew.month == :adar_1
+      and second.hebrew.month == :adar_2
+      and first.hebrew.day == second.hebrew.day
+      and first.hebrew.year == second.hebrew.year)
+}
+
 // The entry's year is in range, and has that date.
 pub spec fn is_real(entry: Entry) -> Bool {
   match entry {

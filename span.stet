@@ -21,7 +21,17 @@ pub data SpanEnd { year: Int, month: Int, day: Int }
 pub type Span { pub readonly first: HebrewDate, pub readonly last: HebrewDate }
 
 pub fn Span.holds(self, date: HebrewDate) -> Bool {
+  claim result == not (date.is_before(@first) or @last.is_before(date))
+
+  proof calendar.numbers_keep_order(date, @first)
+  proof calendar.numbers_keep_order(@last, date)
   @first.day_number() <= date.day_number() <= @last.day_number()
+}
+
+// The number of the day, if it's a real date in the years that the library covers.
+pub spec fn SpanEnd.day_number(self) -> Int? {
+  number = (try time.Date.of(@year, @month, @day)).day_number()
+  if calendar.first_day <= number <= calendar.last_day { number } else { none }
 }
 
 pub fn of_year(number: Int) -> Span {
