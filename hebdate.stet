@@ -78,5 +78,14 @@ export fn explain_span(problem: SpanProblem) -> Str { problem.message }
 // gave. The entry is read, or refused, just as `read` does it, and the list may be empty. In C,
 // free the result's `ok` with hebdate_drop_AnniversaryList.
 export fn anniversaries(bytes: [u8], order: Order, span: Span) -> List<Anniversary> fails Problem {
+  claim terminates
+  claim if read(bytes, order) returns original {
+    succeeds
+      and anniversary.are_right(result, original, span)
+      and every date: HebrewDate { not anniversary.is_missed(date, result, original, span) }
+  }
+
+  claim if read(bytes, order) fails problem { fails reason and reason == problem }
+
   anniversary.in_span(read(bytes, order), span)
 }
