@@ -1,9 +1,13 @@
-// Laws that compare several calls, and harms that reading an entry must never do.
+// Laws that compare several calls, and harms that reading an entry or listing its anniversaries
+// must never do.
 
 import time
+import ./anniversary
 import ./calendar { HebrewDate, Month, Year }
+import ./candidates
 import ./entry { CivilEntry, Order }
 import ./hebdate
+import ./span as spans { Span }
 
 // No two dates share a civil day, and none is left without one.
 pub proof fn a_date_converts_back(date: HebrewDate) {
@@ -129,5 +133,73 @@ pub proof fn the_sunset_mark_gives_the_next_day(plain: Str, marked: Str, order: 
 
   if hebdate.read(plain, order) returns daytime {
     sunset_begins_the_next_day(daytime.days[0].civil)
+  }
+}
+
+// Nobody is missed: whatever the entry, each later year has a day for it.
+pub proof fn every_later_year_has_a_day(text: Str, order: Order, year: Year) {
+  claim if hebdate.read(text, order) returns reading
+      and year > reading.shape.year
+      and hebdate.year_span(year) returns span {
+    hebdate.anniversaries(text, order, span) returns days
+      and any day in days { day.hebrew.year == year }
+  }
+
+  if hebdate.read(text, order) returns reading and year > reading.shape.year {
+    original = reading.days[0].hebrew
+    first = candidates.in_year(year, original.month, original.day).dates[0]
+    prove first.year == year and anniversary.is_due(reading, first)
+  }
+}
+
+// Nobody is listed twice, and the civil dates rise.
+pub proof fn anniversaries_are_in_date_order(
+  text: Str,
+  order: Order,
+  span: Span,
+  i: Size,
+  j: Size,
+) {
+  claim if hebdate.anniversaries(text, order, span) returns days and i < j < days.size {
+    days[i].civil.day_number() < days[j].civil.day_number()
+  }
+
+  if hebdate.anniversaries(text, order, span) returns days and i < j < days.size {
+    calendar.numbers_keep_order(days[i].hebrew, days[j].hebrew)
+  }
+}
+
+// A day that one span gives is given, just as it is, by any other that holds it. So it makes no
+// difference how the dates are cut into spans, or whether they're asked for year by year.
+pub proof fn spans_agree(text: Str, order: Order, one: Span, other: Span) {
+  claim if hebdate.anniversaries(text, order, one) returns days
+      and hebdate.anniversaries(text, order, other) returns others {
+    every day in days { others.has(day) == other.holds(day.hebrew) }
+  }
+}
+
+// If any two spans give different days of one year, neither is shown as the only one.
+pub proof fn one_of_several_is_never_the_only_day(text: Str, order: Order, one: Span, other: Span) {
+  claim if hebdate.anniversaries(text, order, one) returns days
+      and hebdate.anniversaries(text, order, other) returns others {
+    every day in days {
+      every rival in others {
+        if rival.hebrew.year == day.hebrew.year and rival.hebrew != day.hebrew {
+          day.choice != :only_day and day.count > 1 and day.place != rival.place
+        }
+      }
+    }
+  }
+}
+
+// Its daylight, and its evening with the sunset mark, both convert back to its Hebrew date.
+pub proof fn an_anniversary_converts_back(text: Str, order: Order, span: Span, at: Size) {
+  claim if hebdate.anniversaries(text, order, span) returns days and at < days.size {
+    HebrewDate.from_civil(days[at].civil, false) == days[at].hebrew
+      and HebrewDate.from_civil(days[at].evening, true) == days[at].hebrew
+  }
+
+  if hebdate.anniversaries(text, order, span) returns days and at < days.size {
+    is_found_by_its_number(days[at].hebrew, days[at].hebrew.day_number())
   }
 }
