@@ -100,6 +100,8 @@ pub fn in_span(entry: Reading, span: Span) -> List<Anniversary> {
     all = candidates.in_year(year, month, original.day)
     for at, date in all.dates {
       invariant are_right(found, entry, span)
+
+      // This is why the next date is later than all those found.
       invariant every day in found { day.hebrew.year < year or all.dates[..at].has(day.hebrew) }
       invariant every done: HebrewDate {
         if done.year < year or all.dates[..at].has(done) { not is_missed(done, found, entry, span) }

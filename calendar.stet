@@ -221,6 +221,7 @@ pub spec fn HebrewDate.is_before(self, other: HebrewDate) -> Bool {
 pub proof fn numbers_keep_order(a: HebrewDate, b: HebrewDate) {
   claim a.is_before(b) == (a.day_number() < b.day_number())
 
+  // Each date lies within its own year, and a year's months follow one another.
   is_within_its_year(a)
   is_within_its_year(b)
   months_do_not_overlap(a.year, a.month, b.month)
