@@ -2,7 +2,8 @@
 
 A library for C programs that reads one entry of a memorial or anniversary list, checks it against
 its year, and gives back the Hebrew and the civil date, each worded in Hebrew and in English. It
-leaves questions of observance to the rabbi. It's written in Stet.
+also finds an entry's anniversaries in a Hebrew year or between two civil dates. It leaves questions
+of observance to the rabbi. It's written in Stet.
 
 ## Build it, and try it
 
@@ -12,6 +13,14 @@ leaves questions of observance to the rabbi. It's written in Stet.
 
 `datelist` is a small caller that converts a list with one date on each line. It prints
 hosts/c/sample.expected, and exits with 1 because the sample's last two entries are refused.
+
+    out/datelist --year 5787 < hosts/c/sample.txt
+    out/datelist --from 2027-03-01 --to 2027-03-31 --day-first < hosts/c/sample.txt
+
+These print a row for each anniversary instead. Its columns, between tabs, are the line number, the
+Hebrew date and the civil date in English and in Hebrew, the weekday, the evening on which it begins
+in both languages, the years since the entry, and a note such as `only day`, `1 of 2, two Adars` or
+`3 of 3, no thirtieth`. Bad options get a message, no rows and exit status 2.
 
 ## Call it
 
@@ -48,6 +57,34 @@ A reading also has both dates as numbers, and the year's month lengths and wheth
 month. `hebdate_year_shape` gives those for a year alone. out/hebdate.h describes each field. Text is
 UTF-8, and what comes back has a size and no zero byte after it.
 
+## Find anniversaries
+
+First make a span, with `hebdate_year_span` for a Hebrew year or `hebdate_civil_span` for two civil
+dates. Either may be refused, with a `SpanProblem` that `hebdate_explain_span` puts in English. Then
+pass the span with each entry, which is refused just as `hebdate_read` would refuse it.
+
+```c
+hebdate_SpanEnd from = {.year = 2027, .month = 3, .day = 1}, to = {.year = 2027, .month = 3, .day = 31};
+hebdate_SpanOrSpanProblem march = hebdate_civil_span(&from, &to);
+if (march.kind == hebdate_SpanOrSpanProblem_failed) return 2;
+
+hebdate_AnniversaryListOrProblem found = hebdate_anniversaries(bytes, hebdate_Order_unknown, &march.ok);
+if (found.kind == hebdate_AnniversaryListOrProblem_failed) return 1;
+for (size_t i = 0; i < found.ok.size; i++) {
+  const hebdate_Anniversary *day = &found.ok.data[i];
+  hebdate_Text civil = day->civil_wording.english;
+  printf("%.*s, %d of %d\n", (int)civil.size, civil.data, (int)day->place, (int)day->count);
+}
+
+hebdate_drop_AnniversaryList(&found.ok);
+```
+
+    23 March 2027, 2 of 2
+
+Where customs differ, as with two Adars or a missing thirtieth, each candidate comes back with its
+place among that Hebrew year's, and the reason. Above, 14 Adar I is the first of the two, and falls in
+February. NOTES.md says which days are candidates.
+
 ## What it reads
 
 | Kind | Examples |
@@ -82,6 +119,22 @@ These are proved of `hebdate_read` itself, for every entry:
 - Adar alone in a leap year gives both months, apart from the 30th, which only Adar I has.
 - Each wording is made from the date beside it, and the shape is that of the Hebrew date's year.
 
+These are proved of `hebdate_anniversaries`, for every entry and span:
+- It always ends and never panics, with the same exceptions, if the span is one that the library made.
+- It refuses just the entries that `hebdate_read` refuses, and for the same reason.
+- It gives just the days in the span that NOTES.md's rules call for, from the next Hebrew year on, each
+  once and in date order. Every later year in the range has at least one.
+- A day that one span or year gives is given, with nothing changed, by any other that holds it. So
+  spans that follow one another agree with asking year by year.
+- A day's place, count and reason are those of its whole Hebrew year, and it's the only day just if
+  that year has no other. Its years are the Hebrew years since the entry.
+- Its daylight, and its evening taken as after sunset, convert back to its Hebrew date. The weekday is
+  the daylight's, and each wording is made from the date beside it. Reading those wordings back as
+  text is only tested.
+- A year is accepted just if it's from 4000 to 6999, and holds just that year's days. A civil span is
+  accepted just if its ends are real, in range and in order, and holds just the days that have their
+  daylight from one end to the other.
+
 These are proved of its parts:
 - However long an entry is, it's split into at most 200 words of at most 800 bytes each, or refused.
 - Given two numbers and a list's order, the day and the month are taken in that order. With no order,
@@ -101,8 +154,10 @@ The proofs take the calendar, the parser and the wording as they are. These are 
   known dates in the forms above, and expects them back. It also adds a second day, a weekday, a
   small word, a dash or an ordinal's ending, and expects no other date.
 - That a weekday's letter isn't taken for the thousands, and which month an abbreviation names.
-- Which reason is given for a refusal.
+- Which reason is given for refusing an entry, a year or a span.
+- The anniversary rules a second way: yearly.tests compares every date with a slow model, in a year of
+  each length.
 - What the wording says, including the letters for 15 and 16 as they're printed. All four wordings of
   every day, and the civil ones of every evening, match a plain version in C and read back as that day.
 - The memory that a call takes. Entries of up to 8 MB are read with the library held to 64 KB.
-- The C interface, by hosts/c/tests.c and test/hosts.sh.
+- The C interface, and `datelist`'s options and rows, by hosts/c/tests.c and test/hosts.sh.
