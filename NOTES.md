@@ -1,7 +1,10 @@
 # Notes
 
 ## Open questions
-None.
+- Should a year before 5100 or after 5999 lose its thousands in Hebrew too? The ticket on plaques and
+  notices makes no exception, but there it clashes with rule 6. Without them, 4965 would read back as
+  5965, 6787 as 5787, and 5087 would be refused, while 6000 would have no letters left. So those years
+  keep their thousands. That affects no date from the civil years 1340 to 2238.
 
 ## Rules that must always hold
 1. The Hebrew date and the civil date that I get back are the same day.
@@ -20,6 +23,8 @@ None.
    those dates.
 10. A day that's one of several candidates is never shown as the only one.
 11. Each anniversary's Hebrew date, daylight and evening read back as the same Hebrew day.
+12. A Hebrew date has one wording in Hebrew, however I wrote its entry, and whether it's the entry's
+    own date or an anniversary.
 
 ## Other rules
 - Civil dates are Gregorian, even before 1582.
@@ -64,8 +69,11 @@ None.
   vowel points don't count.
 - A numeral's letters go from largest to smallest. Ten plus five or six, and some customary
   reorderings such as תשד"מ and ח"י, are read too, and are written back in the regular form.
-- Hebrew wording always has the thousands, uses the true geresh and gershayim, and has no final
-  letters in its numerals.
+- Hebrew wording leaves out the thousands of a year from 5100 to 5999, with their geresh, and adds
+  nothing in their place. Other years keep them. The year is in full in English, and as a number.
+- Hebrew wording uses the true geresh and gershayim, and has no final letters in its numerals.
+- The report that the thousands were supplied is about the entry as it was written. So a wording
+  without them gets that report when it's read in again.
 - An anniversary is the same day of the same month as the entry's Hebrew date, so a sunset mark
   counts. The first is in the next Hebrew year, and having none isn't a refusal.
 - The Adar of a one-Adar year gives both Adars in a leap year. Adar I or Adar II gives that month alone
