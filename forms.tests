@@ -23,10 +23,11 @@ fn bare(numeral: Str) -> Text { numeral.replace(geresh, "").replace(gershayim, "
 
 // Each way to write the year, with the number that it stands for.
 fn years(year: Year) -> List<(Text, Int)> {
-  var forms: List<(Text, Int)> = [("{year}", year), (numerals.write_year(year), year)]
-  if year % 1000 == 0 { return forms }
+  thousands = numerals.write(year / 1000)
+  if year % 1000 == 0 { return [("{year}", year), ("{thousands} אלפים", year)] }
 
-  (thousands, rest) = (numerals.write(year / 1000), numerals.write(year % 1000))
+  rest = numerals.write(year % 1000)
+  var forms: List<(Text, Int)> = [("{year}", year), (thousands + rest, year)]
   if year / 1000 == 5 { forms.push(("{thousands} {rest}", year)) }
   forms.push(("שנת {thousands} אלפים {rest}", year))
   if 5100 <= year <= 5999 {
