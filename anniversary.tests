@@ -22,7 +22,7 @@ test "an anniversary comes back in both calendars and both languages, with its e
   [day] = anniversaries("3 Tevet 5741", :unknown, year_span(5787)) else panic("there's one day")
   expect day.hebrew == HebrewDate { year: 5787, month: :tevet, day: 3 }
   expect day.hebrew_wording.english == "3 Tevet 5787"
-  expect day.hebrew_wording.hebrew == typeset(`ג׳ בטבת ה׳תשפ"ז`)
+  expect day.hebrew_wording.hebrew == typeset(`ג׳ בטבת תשפ"ז`)
   expect day.civil.text() == "2026-12-13" and day.weekday == :sunday
   expect day.civil_wording.english == "13 December 2026"
   expect day.civil_wording.hebrew == "13 בדצמבר 2026"
@@ -30,6 +30,17 @@ test "an anniversary comes back in both calendars and both languages, with its e
   expect day.evening_wording.english == "12 December 2026, after sunset"
   expect day.evening_wording.hebrew == "12 בדצמבר 2026, אחרי השקיעה"
   expect (day.years, day.place, day.count, day.choice) == (46, 1, 1, :only_day)
+}
+
+fn in_hebrew(text: Str, span: Span) -> List<Text> {
+  anniversaries(text, :unknown, span).map(day => day.hebrew_wording.hebrew)
+}
+
+test "an anniversary's own year decides whether its thousands are written" {
+  expect in_hebrew("10 Tevet 5741", between("2028-01-01", "2028-12-31"))
+    == [typeset(`י׳ בטבת תשפ"ח`), typeset(`י׳ בטבת תשפ"ט`)]
+  expect in_hebrew("20 Tevet 4965", year_span(5787)) == [typeset(`כ׳ בטבת תשפ"ז`)]
+  expect in_hebrew(`ג' טבת תשמ"א`, year_span(6787)) == [typeset(`ג׳ בטבת ו׳תשפ"ז`)]
 }
 
 test "a sunset mark counts, even where it changes the month or the year" {

@@ -15,9 +15,36 @@ test "an entry comes back in both calendars and both languages" {
   expect (day.hebrew.year, day.hebrew.month, day.hebrew.day) == (5787, :nisan, 15)
   expect day.civil.text() == "2027-04-22"
   expect day.hebrew_wording.english == "15 Nisan 5787"
-  expect day.hebrew_wording.hebrew == typeset(`ט"ו בניסן ה׳תשפ"ז`)
+  expect day.hebrew_wording.hebrew == typeset(`ט"ו בניסן תשפ"ז`)
   expect day.civil_wording.english == "22 April 2027"
   expect day.civil_wording.hebrew == "22 באפריל 2027"
+}
+
+// The Hebrew date of each day that an entry may mean.
+fn in_hebrew(text: Str) -> Text {
+  read(text).days.map(day => day.hebrew_wording.hebrew).join(" or ")
+}
+
+test in_hebrew {
+  "14 Adar 5784"                   => typeset(`י"ד באדר א׳ תשפ"ד or י"ד באדר ב׳ תשפ"ד`)
+  "15 Shevat 5715"                 => typeset(`ט"ו בשבט תשט"ו`)
+  "25 Elul 5780"                   => typeset(`כ"ה באלול תש"פ`)
+  "1 Tishrei 5700"                 => typeset(`א׳ בתשרי ת"ש`)
+  "1 Tishrei 5400"                 => "א׳ בתשרי ת׳"
+  "11 September 2026"              => typeset(`כ"ט באלול תשפ"ו`)
+  "11 September 2026 after sunset" => typeset(`א׳ בתשרי תשפ"ז`)
+}
+
+test "a civil year keeps its thousands in Hebrew" {
+  expect read("11 September 2026 after sunset").days[0].civil_wording.hebrew
+    == "11 בספטמבר 2026, אחרי השקיעה"
+}
+
+test "a date comes back the same, however its year was written" {
+  (text, is_short) =
+    each((`ט"ו בניסן ה'תשפ"ז`, false), ("טו ניסן תשפז", true), ("22 April 2027", false))
+  expect read(text).days == read("15 Nisan 5787").days
+  expect read(text).is_thousands_supplied == is_short
 }
 
 test "thousands are supplied only where they were left out" {
@@ -54,8 +81,8 @@ test "a date that its year doesn't have is refused" {
 }
 
 test "fifteen and sixteen are rewritten in their customary forms" {
-  expect read(`י"ה שבט תשי"ו`).days[0].hebrew_wording.hebrew == typeset(`ט"ו בשבט ה׳תשט"ז`)
-  expect read(`י"ו שבט תשי"ה`).days[0].hebrew_wording.hebrew == typeset(`ט"ז בשבט ה׳תשט"ו`)
+  expect read(`י"ה שבט תשי"ו`).days[0].hebrew_wording.hebrew == typeset(`ט"ו בשבט תשט"ז`)
+  expect read(`י"ו שבט תשי"ה`).days[0].hebrew_wording.hebrew == typeset(`ט"ז בשבט תשט"ו`)
 }
 
 test "an entry in an old Hebrew encoding is refused" {
@@ -198,7 +225,7 @@ test "an abbreviated Adar needs its gershayim, a leap year and a day that it has
 test "Menachem Av may be abbreviated" {
   text = `ט' במנ"א תשפ"ד`
   expect in_english(text) == "9 Av 5784 = 13 August 2024"
-  expect read(text).days[0].hebrew_wording.hebrew == typeset(`ט׳ באב ה׳תשפ"ד`)
+  expect read(text).days[0].hebrew_wording.hebrew == typeset(`ט׳ באב תשפ"ד`)
 }
 
 test "a year with a minus sign is refused" {

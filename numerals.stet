@@ -70,8 +70,16 @@ pub fn write(number: Number) -> Text {
   text
 }
 
-// The thousands are always written, so that the year can't be mistaken.
+// Returns the year without its thousands, if that's read back as the same year. A reader supplies
+// only 5000, and refuses a year below 100.
+pub fn without_thousands(year: Year) -> Number? {
+  if 5100 <= year <= 5999 { year - 5000 } else { none }
+}
+
+// Writes a year as plaques and notices do, or in full where that would be mistaken.
 pub fn write_year(year: Year) -> Text {
+  if without_thousands(year) is some(short) { return write(short) }
+
   thousands = write(year / 1000)
   if year % 1000 == 0 { "{thousands} אלפים" } else { thousands + write(year % 1000) }
 }

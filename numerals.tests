@@ -1,3 +1,4 @@
+import ./hebdate
 import ./helpers { typeset }
 
 test write {
@@ -15,13 +16,21 @@ test write {
 }
 
 test write_year {
-  5787 => typeset(`ה׳תשפ"ז`)
-  5715 => typeset(`ה׳תשט"ו`)
-  5716 => typeset(`ה׳תשט"ז`)
-  5780 => typeset(`ה׳תש"פ`)
+  5787 => typeset(`תשפ"ז`)
+  5715 => typeset(`תשט"ו`)
+  5716 => typeset(`תשט"ז`)
+  5780 => typeset(`תש"פ`)
+  5700 => typeset(`ת"ש`)
+  5400 => "ת׳"
+  5100 => "ק׳"
+  5999 => typeset(`תתקצ"ט`)
+  // Without their thousands, these wouldn't read back.
   4965 => typeset(`ד׳תתקס"ה`)
+  5000 => "ה׳ אלפים"
   5005 => "ה׳ה׳"
+  5099 => typeset(`ה׳צ"ט`)
   6000 => "ו׳ אלפים"
+  6787 => typeset(`ו׳תשפ"ז`)
 }
 
 test "every numeral has the letters of its hundreds, tens and units" {
@@ -71,7 +80,9 @@ test year_in {
 
 test "every numeral and every year reads back" {
   for number in 1..=999 { expect read(write(number)) == number }
-  for year in calendar.first_year..=calendar.last_year { expect year_in(write_year(year)) == year }
+  for year in calendar.first_year..=calendar.last_year {
+    expect hebdate.read("1 Av {write_year(year)}").shape.year == year
+  }
 }
 
 test "a reordered year has the value of its letters" {

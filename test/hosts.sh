@@ -57,10 +57,13 @@ expect_short_rows() {
   expect_rows "$@"
 }
 
+echo 15 Nisan 5787 | expect_status 0 dist/datelist
+expect_rows '1 | 15 Nisan 5787 | ט״ו בניסן תשפ״ז | 22 April 2027 | 22 באפריל 2027'
+
 printf '3 Tevet 5741\nDec 10, 1980 after sunset\n' | expect_status 0 dist/datelist --year 5787
 expect_rows \
-  '1 | 3 Tevet 5787 | ג׳ בטבת ה׳תשפ״ז | 13 December 2026 | 13 בדצמבר 2026 | Sunday | 12 December 2026, after sunset | 12 בדצמבר 2026, אחרי השקיעה | 46 | only day' \
-  '2 | 4 Tevet 5787 | ד׳ בטבת ה׳תשפ״ז | 14 December 2026 | 14 בדצמבר 2026 | Monday | 13 December 2026, after sunset | 13 בדצמבר 2026, אחרי השקיעה | 46 | only day'
+  '1 | 3 Tevet 5787 | ג׳ בטבת תשפ״ז | 13 December 2026 | 13 בדצמבר 2026 | Sunday | 12 December 2026, after sunset | 12 בדצמבר 2026, אחרי השקיעה | 46 | only day' \
+  '2 | 4 Tevet 5787 | ד׳ בטבת תשפ״ז | 14 December 2026 | 14 בדצמבר 2026 | Monday | 13 December 2026, after sunset | 13 בדצמבר 2026, אחרי השקיעה | 46 | only day'
 
 # Rows keep the list's order and its line numbers, past blank lines and refused entries.
 printf '%s\n14 Adar 5784\n30 Kislev 5784\n\n1 Av 5787\n30 Cheshvan 5785\n' "$mark" |

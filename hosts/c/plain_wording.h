@@ -65,13 +65,16 @@ static PlainNumeral plain_numeral(int number) {
   return numeral;
 }
 
+// Only a year in the 5000s that has hundreds can be read back without its thousands.
+static bool is_written_short(int64_t year) { return year / 1000 == 5 && year % 1000 >= 100; }
+
 static PlainWording plain_hebrew_wording(hebdate_HebrewDate date) {
   int day = (int)date.day, year = (int)date.year;
   MonthName month = hebrew_months[date.month];
   PlainWording wording;
   snprintf(wording.english, sizeof wording.english, "%d %s %d", day, month.english, year);
   snprintf(wording.hebrew, sizeof wording.hebrew, "%s %s %s%s", plain_numeral(day).text,
-           month.hebrew, plain_numeral(year / 1000).text,
+           month.hebrew, is_written_short(year) ? "" : plain_numeral(year / 1000).text,
            year % 1000 == 0 ? " אלפים" : plain_numeral(year % 1000).text);
   return wording;
 }

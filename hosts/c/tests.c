@@ -51,7 +51,8 @@ static bool is_same_date(hebdate_HebrewDate a, hebdate_HebrewDate b) {
 }
 
 // Expects a wording to be just this text, and to be read back as its date.
-static void expect_wording(hebdate_Text text, const char *wanted, hebdate_HebrewDate date) {
+static void expect_wording(hebdate_Text text, const char *wanted, hebdate_HebrewDate date,
+                           bool lacks_thousands) {
   if (text.size != strlen(wanted) || memcmp(text.data, wanted, text.size) != 0) {
     fprintf(stderr, "worded as %.*s, not %s\n", (int)text.size, text.data, wanted);
     exit(1);
@@ -59,20 +60,21 @@ static void expect_wording(hebdate_Text text, const char *wanted, hebdate_Hebrew
 
   hebdate_Reading reading = accepted(text.data, text.size);
   assert(reading.days.size == 1 && is_same_date(reading.days.data[0].hebrew, date));
-  assert(!reading.is_thousands_supplied && reading.shape.year == date.year);
+  assert(reading.is_thousands_supplied == lacks_thousands && reading.shape.year == date.year);
   hebdate_drop_Reading(&reading);
 }
 
 static void expect_hebrew_wording(const hebdate_Dates *dates) {
   PlainWording plain = plain_hebrew_wording(dates->hebrew);
-  expect_wording(dates->hebrew_wording.english, plain.english, dates->hebrew);
-  expect_wording(dates->hebrew_wording.hebrew, plain.hebrew, dates->hebrew);
+  expect_wording(dates->hebrew_wording.english, plain.english, dates->hebrew, false);
+  expect_wording(dates->hebrew_wording.hebrew, plain.hebrew, dates->hebrew,
+                 is_written_short(dates->hebrew.year));
 }
 
 static void expect_civil_wording(const hebdate_Dates *dates) {
   PlainWording plain = plain_civil_wording(dates->civil, dates->is_after_sunset);
-  expect_wording(dates->civil_wording.english, plain.english, dates->hebrew);
-  expect_wording(dates->civil_wording.hebrew, plain.hebrew, dates->hebrew);
+  expect_wording(dates->civil_wording.english, plain.english, dates->hebrew, false);
+  expect_wording(dates->civil_wording.hebrew, plain.hebrew, dates->hebrew, false);
 }
 
 // Reads the date that the C library's civil calendar gives for a day since 1970.
