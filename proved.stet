@@ -5,8 +5,10 @@ import time
 import ./anniversary
 import ./calendar { HebrewDate, Month, Year }
 import ./candidates
-import ./entry { CivilEntry, Order }
+import ./entry { CivilEntry, HebrewEntry, Order }
 import ./hebdate
+import ./numerals
+import ./reading as readings
 import ./span as spans { Span }
 
 // No two dates share a civil day, and none is left without one.
@@ -116,6 +118,20 @@ pub proof fn no_adar_is_left_out(text: Str, order: Order, date: HebrewDate) {
       and (written.year == date.year
         or (100 <= written.year <= 999 and written.year + 5000 == date.year)) {
     hebdate.read(text, order) returns reading and any day in reading.days { day.hebrew == date }
+  }
+}
+
+// The thousands are left out just where the date means the same day without them. So that never
+// moves a date or gets it refused, and no year keeps them needlessly.
+pub proof fn thousands_are_left_out_just_where_that_is_safe(date: HebrewDate) {
+  spec short = HebrewEntry { year: date.year % 1000, month: date.month, day: date.day }
+
+  claim if readings.of_hebrew(short) returns reading
+      and reading.days is [day]
+      and day.hebrew == date {
+    numerals.without_thousands(date.year) is some(number) and number == short.year
+  } else {
+    numerals.without_thousands(date.year) is none
   }
 }
 
