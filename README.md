@@ -106,6 +106,13 @@ The text can't settle everything, so the library has these limits:
 - Every entry is taken to have a day, so `Adar 2 5784` is the second of Adar, and not Adar II.
 - `(א')` or `(ב')` after Adar says which Adar it is, and is never a weekday.
 
+## What it writes
+
+In Hebrew, an entry's date and its anniversaries have the year as plaques and notices do, without its
+thousands: 3 Tevet 5741 is `ג׳ בטבת תשמ״א`. A year before 5100 or after 5999 keeps them, as in
+`כ׳ בטבת ד׳תתקס״ה`, since it would otherwise be read back as another year, or refused. The English
+wording and the number always have the year in full.
+
 ## What's proved, and what's tested
 
 These are proved of `hebdate_read` itself, for every entry:
@@ -142,6 +149,8 @@ These are proved of its parts:
 - Every Hebrew date converts to a civil date and back to itself.
 - The letters chosen for a number add up to it, and end in nine and six for 15, or nine and seven
   for 16. Ten is never put with five or six.
+- A year is chosen to go without its thousands just if its date, given as numbers, still means that
+  one day without them. Writing it in letters and reading those back is only tested.
 - A year has 353 to 355 days, or 383 to 385 with a leap month. Its months have 29 or 30 days each,
   and add up to that. Yom Kippur is never on a Friday or a Sunday.
 - `hebdate_year_shape` gives that year's shape for each year from 4000 to 6999, and nothing for others.
