@@ -115,58 +115,69 @@ wording and the number always have the year in full.
 
 ## What's proved, and what's tested
 
-These are proved of `hebdate_read` itself, for every entry:
+The proofs are about dates as numbers. Three jobs are only tested, and the rules below rely on them:
+- **Reading the text.** Nothing proves that the date or the sunset mark found in an entry is the one
+  that was written, or that a well-written entry is read at all. REVIEWS.md has some that are misread.
+- **Writing the text.** Each wording is proved to be made from the date beside it, but not to spell
+  that date correctly, or to read back as it.
+- **Matching the real calendar.** The proofs take the library's word for when each year begins and how
+  long its months are, apart from the few facts listed below.
+
+These are proved of `hebdate_read`, for every entry:
 - It always ends, and never panics. That leaves out running out of memory, which ends the process,
   as does passing an `Order` or a `Problem` that isn't one of the header's.
-- Once a day, a month and a year are found in the text, the entry is accepted exactly if that year is
-  in range and has that date. The date isn't moved. A Hebrew year from 100 to 999 gets 5000 added,
-  and `is_thousands_supplied` is true just then.
+- Once the text has been read as a date, the entry is accepted exactly if that date is real and in
+  range. The date isn't moved. A Hebrew year from 100 to 999 gets 5000 added, and
+  `is_thousands_supplied` is true just then.
 - The two dates that come back are the same day. If a sunset mark was found, the civil date stays,
   and the Hebrew date is the next one in the calendar.
-- Adar alone in a leap year gives both months, apart from the 30th, which only Adar I has.
-- Each wording is made from the date beside it, and the shape is that of the Hebrew date's year.
+- A month that was read as plain Adar gives both Adars in a leap year, apart from the 30th, which only
+  Adar I has.
+- The month lengths and the leap month that come back are those of the Hebrew date's year.
 
 These are proved of `hebdate_anniversaries`, for every entry and span:
 - It always ends and never panics, with the same exceptions, if the span is one that the library made.
 - It refuses just the entries that `hebdate_read` refuses, and for the same reason.
 - It gives just the days in the span that NOTES.md's rules call for, from the next Hebrew year on, each
   once and in date order. Every later year in the range has at least one.
-- A day that one span or year gives is given, with nothing changed, by any other that holds it. So
-  spans that follow one another agree with asking year by year.
-- A day's place, count and reason are those of its whole Hebrew year, and it's the only day just if
-  that year has no other. Its years are the Hebrew years since the entry.
-- Its daylight, and its evening taken as after sunset, convert back to its Hebrew date. The weekday is
-  the daylight's, and each wording is made from the date beside it. Reading those wordings back as
-  text is only tested.
+- An anniversary comes back the same from every span or year that holds it. So spans that follow one
+  another agree with asking year by year.
+- A day's place, count and reason, as in "2 of 2, two Adars", are those of its whole Hebrew year. It's
+  marked as the only day just if that year has no other candidate.
+- Its daylight, and its evening taken as after sunset, convert back to its Hebrew date. Its weekday's
+  number is the daylight's, and `years` is the number of Hebrew years since the entry.
 - A year is accepted just if it's from 4000 to 6999, and holds just that year's days. A civil span is
   accepted just if its ends are real, in range and in order, and holds just the days that have their
   daylight from one end to the other.
 
 These are proved of its parts:
-- However long an entry is, it's split into at most 200 words of at most 800 bytes each, or refused.
-- Given two numbers and a list's order, the day and the month are taken in that order. With no order,
-  they're refused just if they differ and either could be the month.
+- However long an entry is, there's a fixed limit on the words that are taken from it, and on their size.
+- The step that tells the day from the month, as in `3/4/1985`, follows the order that it's given. With
+  no order, it refuses just if the two numbers differ and either could be the month. Handing it the
+  right numbers and the list's order is only tested.
 - Every Hebrew date converts to a civil date and back to itself.
 - The letters chosen for a number add up to it, and end in nine and six for 15, or nine and seven
   for 16. Ten is never put with five or six.
-- A year is chosen to go without its thousands just if its date, given as numbers, still means that
-  one day without them. Writing it in letters and reading those back is only tested.
+- The years chosen to be written without their thousands are just those where supplying the thousands
+  gives the same date back.
 - A year has 353 to 355 days, or 383 to 385 with a leap month. Its months have 29 or 30 days each,
   and add up to that. Yom Kippur is never on a Friday or a Sunday.
 - `hebdate_year_shape` gives that year's shape for each year from 4000 to 6999, and nothing for others.
 
-The proofs take the calendar, the parser and the wording as they are. These are only tested:
+These are only tested:
 - That this is the real calendar. Each new year agrees with Gauss's formula, and all 1,095,732 days
   agree with a checksum of ICU's Hebrew calendar.
 - Finding the day, the month, the year and the sunset mark in an entry's text. Each month's spellings
   are checked against a second list in spellings.tests, so add a new one there too. forms.tests writes
   known dates in the forms above, and expects them back. It also adds a second day, a weekday, a
   small word, a dash or an ordinal's ending, and expects no other date.
-- That a weekday's letter isn't taken for the thousands, and which month an abbreviation names.
+- That a weekday's letter, other than ה, isn't taken for the thousands if it stands apart from the
+  year, and which month an abbreviation names.
 - Which reason is given for refusing an entry, a year or a span.
 - The anniversary rules a second way: yearly.tests compares every date with a slow model, in a year of
   each length.
 - What the wording says, including the letters for 15 and 16 as they're printed. All four wordings of
   every day, and the civil ones of every evening, match a plain version in C and read back as that day.
-- The memory that a call takes. Entries of up to 8 MB are read with the library held to 64 KB.
-- The C interface, and `datelist`'s options and rows, by hosts/c/tests.c and test/hosts.sh.
+- The memory that `hebdate_read` takes. Entries of up to 8 MB are read with the library held to 64 KB.
+- The C interface, the weekdays' names, and `datelist`'s options and rows, by hosts/c/tests.c and
+  test/hosts.sh.
