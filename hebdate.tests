@@ -243,3 +243,35 @@ test "th after a date that ends in its day is dropped, whichever weekday that is
   expect in_english("2027-01-07 Th") == "28 Tevet 5787 = 7 January 2027"
   expect in_english("2027-01-08 Th") == "29 Tevet 5787 = 8 January 2027"
 }
+
+test "We for Wednesday doesn't choose Adar II" {
+  text = each("We, Adar 12, 5784", "We Adar 12, 5784", "(We) Adar 12, 5784", "12 (We) Adar 5784")
+  expect read(text) fails :unreadable
+  expect anniversaries(text, :unknown, year_span(5787)) fails :unreadable
+  expect in_english(each("We-Adar 12, 5784", "12 Weadar 5784", "12 Ve Adar 5784"))
+    == "12 Adar II 5784 = 22 March 2024"
+}
+
+test "b. for born, or the name Beth, doesn't choose Adar II" {
+  text = each(
+    "14 Adar (b. 5703)",
+    "14 Adar b. 5703",
+    "14 Adar, B, 5784",
+    "14 Adar, Beth, 5784",
+    "14 Adar (Beth) 5784",
+  )
+  expect read(text) fails :unreadable
+}
+
+test "B or Beth beside Adar says which it is" {
+  text = each(
+    "14 Adar B 5784",
+    "14 Adar B, 5784",
+    "Adar B 14, 5784",
+    "14 Adar (B) 5784",
+    "14 Adar Beth 5784",
+    "14 Adar (II) 5784",
+    `י"ד אדר (ב') תשפ"ד`,
+  )
+  expect in_english(text) == "14 Adar II 5784 = 24 March 2024"
+}
