@@ -310,3 +310,68 @@ test "an ordinal's ending is dropped after one or two digits, and is unreadable 
     expect entry.parse(with_ending.join(" ")) fails :unreadable
   }
 }
+
+// What may be typed between two words: nothing, or up to two of these, or a dash among spaces.
+fn any_gaps() -> List<Text> {
+  pieces = [" ", "\u{00a0}", "-", "\u{05be}", "/", ",", ".", "(", ")", `"`, direction_mark, " the "]
+  gaps(pieces) + ["", " - ", "  \u{2013}\t", "- -", " (", ", (", "' ", "'-", "')"]
+}
+
+// The gap as a person sees it.
+fn as_seen(gap: Str) -> Text {
+  var seen = gap.replace(direction_mark, "").replace("\u{00a0}", " ").replace("\t", " ")
+  for dash in dashes { seen = seen.replace(dash, "-") }
+  seen
+}
+
+// The entry has this date if the condition holds, and is refused otherwise.
+fn date_if(is_read: Bool, day: Int, month: Month, year: Int) -> Entry? {
+  if is_read { Entry.hebrew(HebrewEntry { year, month, day }) } else { none }
+}
+
+test "a word before Adar says which it is across any gap, but We has to be joined to it" {
+  word = each("We", "WE", "we", "Ve", "V", "Second")
+  for gap in any_gaps() {
+    is_joined = as_seen(gap) is "" | "-"
+    wanted = date_if(word.lower_ascii() != "we" or is_joined, 12, :adar_2, 5784)
+    name = "{word}{gap}Adar"
+    for text in ["12 {name} 5784", "12 ב{name} 5784", "{name} 12, 5784"] {
+      expect_found(text, wanted)
+    }
+  }
+}
+
+test "B or Beth says which Adar it is just when it's beside it, or is (B), and never as B." {
+  (adar, word) =
+    each(("Adar", "B"), ("Ador", "b"), ("אדר", "B"), ("Adar", "Beth"), (`אד"ר`, "beth"))
+  is_letter = word.size == 1
+  for before in any_gaps() {
+    is_beside = as_seen(before).replace(" ", "") is "" | "-"
+    for after in ["", " ", ", ", "-", ".", ". ", "\u{200e}.", ")", ") ", ").", " )", ".)", "')"] {
+      is_in_brackets = as_seen(before).ends_with("(") and after.starts_with(")")
+      has_full_stop = as_seen(after).starts_with(".")
+      is_read = if is_letter {
+        (is_beside or is_in_brackets) and not has_full_stop
+      } else {
+        is_beside
+      }
+
+      name = "{adar}{before}{word}{after}"
+      for text in ["14 {name}5784", "{name}14, 5784"] {
+        expect_found(text, date_if(is_read, 14, :adar_2, 5784))
+      }
+    }
+  }
+}
+
+test "any other word after Adar says which it is across any gap" {
+  for month in [Month.adar_1, :adar_2] {
+    for name in spellings.of_hebrew(month) {
+      word = name.strip_prefix("Adar ") else continue
+      if word is "B" | "Beth" { continue }
+      for gap in any_gaps() {
+        expect_found("14 Adar{gap}{word}. 5784", date_if(true, 14, month, 5784))
+      }
+    }
+  }
+}
