@@ -11,7 +11,8 @@
 2. I never get a date that its year doesn't have, such as 30 Kislev in a short year. An entry with
    such a date is refused, and not moved to a day nearby, even when I ask for its anniversaries.
 3. If I write only "Adar" in a leap year, I get each month that has that day, and nobody chooses for me.
-   If I say which, in full or abbreviated, I get that one alone.
+   If I say which, in full or abbreviated, I get that one alone. A word that README.md's rules set
+   apart from Adar never chooses the month for me.
 4. A civil date that I mark as after sunset gives the next Hebrew day.
 5. Fifteen and sixteen are always written as nine plus six and nine plus seven, in days and in years.
 6. The wording that I get back can be read in again, for every year in the range, and gives the same
@@ -57,6 +58,9 @@
 - An entry is one date. It's refused if it has a weekday, a name, a second date or a question mark.
 - A letter for the thousands other than ה has to touch the rest of the year, or have אלפים as the next
   word, whatever punctuation is between them. Otherwise the entry is unreadable.
+- In README.md's rules for We, B, Beth, ב and ל, a dash is one hyphen, maqaf or longer dash, and not
+  a slash or two hyphens. A quotation mark or a word such as "the" sets two words apart, but a mark
+  inside a word, as in We'Adar, doesn't. A full stop counts only straight after the B.
 - (א') or (ב') after Adar says which Adar it is, and is never a weekday.
 - A ב or ל by itself before the month means "in", unless it could be a day: it has a mark, as in
   א' ב' תשרי, it comes after a dash or punctuation, as in כ"ט-ל, or it continues or follows a day that

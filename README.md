@@ -106,6 +106,14 @@ The text can't settle everything, so the library has these limits:
 - Every entry is taken to have a day, so `Adar 2 5784` is the second of Adar, and not Adar II.
 - `(א')` or `(ב')` after Adar says which Adar it is, and is never a weekday.
 
+Some words may be a part of the date or something else. Where these rules don't make them a part of
+it, the entry is refused:
+- `We` may be Wednesday. It's part of the month's name only if it touches Adar, or a dash alone joins
+  them. So `We-Adar 12, 5784` is in Adar II, and `We, Adar 12, 5784` is refused.
+- `B` or `Beth` may be a note or a name. It says which Adar only if nothing but spaces or a dash comes
+  between Adar and it, or if it's exactly `(B)` or `(b)`. A `B` with a full stop after it never does.
+  So `14 Adar, Beth, 5784` and `14 Adar b. 5703` are refused.
+
 ## What it writes
 
 In Hebrew, an entry's date and its anniversaries have the year as plaques and notices do, without its

@@ -56,8 +56,13 @@ fn without_fillers(words: [Word]) -> List<Word> {
       }
       "the" | "לפק" => {}
       "of" | "לחודש" | "בחודש" | "שנת" => gap.has_of = true
-      else => kept.push(Word { ..word, gap: replace(edit gap, Gap {}) })
+      else => {
+        kept.push(Word { ..word, gap: replace(edit gap, Gap {}) })
+        continue
+      }
     }
+
+    gap = gap.plus(splitting.other_gap)
   }
 
   kept
@@ -97,6 +102,7 @@ fn day_first(words: [Word]) -> Fields {
   if month_words > 1 and may_be_more_of_the_day(day.text, next) { fail Problem.unreadable }
   if year.is_empty() { fail Problem.incomplete }
   if may_mean_in(words[month_words], year[0]) { fail Problem.unreadable }
+  if months.has_stray_word(words[1..1 + month_words], year[0].gap) { fail Problem.unreadable }
   Fields { day: day.text, month, year }
 }
 
@@ -123,6 +129,7 @@ fn month_first(words: [Word]) -> Fields {
       fail Problem.unreadable
     }
 
+    if months.has_stray_word(words[..words.size - 2], day.gap) { fail Problem.unreadable }
     return Fields { day: day.text, month, year: words.last_items(1) }
   }
 

@@ -3,7 +3,7 @@
 import time
 import ./calendar { Month }
 import ./numerals { geresh, gershayim }
-import ./words as splitting { Word }
+import ./words as splitting { Gap, Word }
 
 must not panic
 
@@ -58,6 +58,21 @@ pub fn named(words: [Word]) -> AnyMonth? {
 
   // In Hebrew, "in" or "of" is a letter joined to the name.
   spelled(name, last.text) else spelled(try after_any(name, ["ב", "ל"]), last.text)
+}
+
+// True if a word that makes this name Adar II may be something else. We may be Wednesday, Beth a
+// person, and b. "born".
+pub fn has_stray_word(name: [Word], after: Gap) -> Bool {
+  last = name.last() else return false
+  is_beside_adar = last.gap.link != :set_apart
+  is_in_brackets = last.gap.last == :open_bracket and after.first == :close_bracket
+  match last.text {
+    "adar" => name.any(word => word.text == "we") and not last.gap.joins()
+    "beth" => not is_beside_adar
+    "b" => after.first == :full_stop or not (is_beside_adar or is_in_brackets)
+    "adarb" | "adorb" => after.first == :full_stop
+    else => false
+  }
 }
 
 const alef_bet = "א{gershayim}ב"

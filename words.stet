@@ -42,6 +42,21 @@ table plain_lower_case(symbol: Char) -> Char {
 // times the memory of their text, so with no limit a huge entry could use up the caller's.
 pub const max_symbols = 200
 
+// A character between two words, as far as the parser needs to know it. A slash is `other`.
+pub type Sign = space | dash | full_stop | open_bracket | close_bracket | other
+
+// How closely two words are joined. A slash or a second dash sets them apart.
+pub type Link = touching | dash_alone | spaces | spaces_and_dash | set_apart
+
+table link_of_both(first: Link, second: Link) -> Link {
+  :touching                       | _                               => second
+  _                               | :touching                       => first
+  :spaces                         | :spaces                         => :spaces
+  :spaces                         | :dash_alone or :spaces_and_dash => :spaces_and_dash
+  :dash_alone or :spaces_and_dash | :spaces                         => :spaces_and_dash
+  _                               | _                               => :set_apart
+}
+
 // What was typed between two words. It tells "1-2" from "1 2".
 pub data Gap {
   has_space: Bool = false,
@@ -51,7 +66,14 @@ pub data Gap {
   has_of: Bool = false,
   // True if it ends in a dash, other than a slash, with a space or the entry's start before it.
   ends_in_minus: Bool = false,
+  // These go by all that's between the two words' letters, including a mark that ends the first.
+  link: Link = :touching,
+  first: Sign? = none,
+  last: Sign? = none,
 }
+
+// The gap for what's neither a space nor punctuation, such as a word that the parser drops.
+pub const other_gap = Gap { link: :set_apart, first: :other, last: :other }
 
 // Returns this gap followed by the other.
 pub fn Gap.plus(self, other: Gap) -> Gap {
@@ -61,8 +83,14 @@ pub fn Gap.plus(self, other: Gap) -> Gap {
     has_punctuation: @has_punctuation or other.has_punctuation,
     has_of: @has_of or other.has_of,
     ends_in_minus: other.ends_in_minus,
+    link: link_of_both(@link, other.link),
+    first: @first else other.first,
+    last: other.last else @last,
   }
 }
+
+// True if the two words touch, or a dash alone joins them.
+pub fn Gap.joins(self) -> Bool { @link is :touching | :dash_alone }
 
 // True if it's more than the space or the hyphen that may come within a phrase.
 pub fn Gap.is_break(self) -> Bool { @has_punctuation or @has_of or (@has_dash and @has_space) }
@@ -92,20 +120,23 @@ pub fn split(text: Str) -> List<Word>? {
     if symbols > max_symbols { return none }
     match kind {
       :ignored => {}
-      :single_mark if last_kind == :hebrew => word.add(geresh)
-      :double_mark if last_kind == :hebrew => word.add(gershayim)
-      :single_mark if last_kind == :latin => {}  // As in Sh'vat.
+      :single_mark | :double_mark if last_kind == :hebrew => {
+        word.add(if kind == :single_mark { geresh } else { gershayim })
+        gap_after = other_gap
+      }
+      :single_mark if last_kind == :latin => gap_after = other_gap  // As in Sh'vat.
       :single_mark | :double_mark | :space | :punctuation | :dash => {
-        gap_after = gap_after.plus(gap_of(kind))
+        gap_after = gap_after.plus(gap_of(kind, symbol))
         gap_after.ends_in_minus = kind == :dash and symbol != '/' and last_kind == :space
         last_kind = kind
       }
       :digit | :latin | :hebrew => {
         if kind != last_kind {
           finish(edit word, gap_before, edit words)
-          gap_before = replace(edit gap_after, Gap {})
+          gap_before = gap_after
         }
 
+        gap_after = Gap {}
         word.push_char(symbol)
         last_kind = kind
       }
@@ -116,10 +147,30 @@ pub fn split(text: Str) -> List<Word>? {
   words
 }
 
-table gap_of(kind: Kind) -> Gap {
-  :space => Gap { has_space: true }
-  :dash  => Gap { has_dash: true }
-  else   => Gap { has_punctuation: true }
+fn gap_of(kind: Kind, symbol: Char) -> Gap {
+  sign = sign_of(kind, symbol)
+  Gap {
+    has_space: kind == :space,
+    has_dash: kind == :dash,
+    has_punctuation: kind is not :space | :dash,
+    link: match sign {
+      :space => :spaces
+      :dash => :dash_alone
+      else => :set_apart
+    },
+    first: sign,
+    last: sign,
+  }
+}
+
+table sign_of(kind: Kind, symbol: Char) -> Sign {
+  _      | '/' => :other
+  _      | '.' => :full_stop
+  _      | '(' => :open_bracket
+  _      | ')' => :close_bracket
+  :space | _   => :space
+  :dash  | _   => :dash
+  _      | _   => :other
 }
 
 fn finish(edit word: Text, gap: Gap, edit words: List<Word>) {

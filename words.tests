@@ -41,10 +41,22 @@ fn last_gap(text: Str) -> Gap? { (try split(text)).last()?.gap }
 
 test "a word has just the gap before it" {
   expect last_gap("1, 2nd") == Gap {}
-  expect last_gap("1-2 3") == Gap { has_space: true }
-  expect last_gap("1 2\u{200f}/3") == Gap { has_dash: true }
-  expect last_gap(`1"2`) == Gap { has_punctuation: true }
-  expect last_gap("1 - (2)") == Gap { has_space: true, has_dash: true, has_punctuation: true }
+  expect last_gap("1-2 3") == Gap { has_space: true, link: :spaces, first: :space, last: :space }
+  expect last_gap("1 2\u{200f}/3") == Gap { ..other_gap, has_dash: true }
+  expect last_gap(`1"2`) == Gap { ..other_gap, has_punctuation: true }
+  expect last_gap("1 - (2)") == Gap {
+    has_space: true,
+    has_dash: true,
+    has_punctuation: true,
+    link: :set_apart,
+    first: :space,
+    last: :open_bracket,
+  }
+}
+
+test "a mark is in the gap only if it ends its word" {
+  expect last_gap(each("a'1", "א'1", `א"1`)) == other_gap
+  expect last_gap(each("a'b1", "א'ב1", `א"ב1`)) == Gap {}
 }
 
 test "a minus sign is a dash that has a space before it and nothing after it" {

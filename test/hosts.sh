@@ -74,6 +74,12 @@ expect_short_rows \
   '3 | refused: that year has no such date' \
   '6 | 30 Cheshvan 5787 | 10 November 2026 | Tuesday | 2 | only day'
 
+# An entry that may be in either Adar is refused, and isn't given the anniversary of one.
+printf '%s\n' 'We, Adar 12, 5784' 'We-Adar 12, 5784' | expect_status 1 dist/datelist --year 5787
+expect_short_rows \
+  "1 | refused: the entry isn't a date in a known form" \
+  '2 | 12 Adar II 5787 | 21 March 2027 | Sunday | 3 | only day'
+
 echo 30 Adar 5784 | expect_status 0 dist/datelist --year 5788
 expect_short_rows \
   '1 | 30 Shevat 5788 | 27 February 2028 | Sunday | 4 | 1 of 3, no thirtieth' \
