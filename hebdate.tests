@@ -275,3 +275,26 @@ test "B or Beth beside Adar says which it is" {
   )
   expect in_english(text) == "14 Adar II 5784 = 24 March 2024"
 }
+
+test "a ב that means in isn't the second Adar" {
+  text = each(
+    "ה' אדר,ב-5784",
+    "ה' אדר,ב5784",
+    "ה' אדר(ב-5784)",
+    `ה' אדר ב-"תשפ"ד"`,
+    `ה' אדר ב-שנת תשפ"ד`,
+    "ה' אדר ב- 5784",
+    `ה' אד"ר,ב-5784`,
+    "אדר,ב-14, 5784",
+  )
+  expect read(text) fails :unreadable
+  expect in_english(each("ה' אדר ב 5784", `ה' אדר ב - תשפ"ד`, `ה' אדר ב'-תשפ"ד`, "ה-אדר-ב-תשפד"))
+    == "5 Adar II 5784 = 15 March 2024"
+}
+
+test "a ב that means in isn't the day" {
+  text = each(`ב-ניסן תשפ"ז`, "ב\u{05be}ניסן תשפ\"ז", "ב-ניסן-תשפז", `ב-אדר תשפ"ד`)
+  expect read(text) fails :unreadable
+  expect in_english(each(`ב ניסן תשפ"ז`, `ב'-ניסן-תשפ"ז`)) == "2 Nisan 5787 = 9 April 2027"
+  expect in_english(`ט"ו ב-ניסן תשפ"ז`) == "15 Nisan 5787 = 22 April 2027"
+}
