@@ -375,3 +375,51 @@ test "any other word after Adar says which it is across any gap" {
     }
   }
 }
+
+// Marks alone leave two Hebrew words as one.
+fn parts_hebrew_words(gap: Str) -> Bool { as_seen(gap).replace(`"`, "") != "" }
+
+test "a ב after Adar is the second Adar just where it can't mean in" {
+  (start, end, year) =
+    each(("14 אדר", "5784", 5784), ("14 Adar", "תשפד", 784), (`אד"ר`, "14, 5784", 5784))
+  mark = each("", "'")
+  for before in any_gaps() {
+    if not parts_hebrew_words(before) { continue }
+    for after in [
+      "",
+      " ",
+      ", ",
+      "-",
+      "\u{05be}",
+      "\u{200e}-",
+      "- ",
+      " - ",
+      `-"`,
+      "--",
+      "-שנת ",
+      "/",
+    ] {
+      is_before_digit = after == "" and end != "תשפד"
+      if after == "" and not is_before_digit { continue }
+      if after == "-שנת " and end == "14, 5784" { continue }  // A day never follows that word.
+
+      is_in = (is_before_digit or as_seen(after).starts_with("-")) and as_seen(before) != "-"
+      is_in_by_slash = after == "/" and as_seen(before).contains(" ")
+      is_read = mark != "" or not (is_in or is_in_by_slash)
+      expect_found("{start}{before}ב{mark}{after}{end}", date_if(is_read, 14, :adar_2, year))
+    }
+  }
+}
+
+test "a day is read across any gap, except a bare ב with a dash straight after it" {
+  (name, month) = each(("ניסן", Month.nisan), ("באדר", Month.adar), ("Adar II", Month.adar_2))
+  for gap in any_gaps() {
+    if not parts_hebrew_words(gap) { continue }
+    for day in 1..=30 {
+      for written in days(day) {
+        is_in = written == "ב" and as_seen(gap).starts_with("-")
+        expect_found("{written}{gap}{name} 5784", date_if(not is_in, day, month, 5784))
+      }
+    }
+  }
+}
