@@ -65,8 +65,8 @@
 - A ב or ל by itself before the month means "in", unless it could be a day: it has a mark, as in
   א' ב' תשרי, it comes after a dash or punctuation, as in כ"ט-ל, or it continues or follows a day that
   has no mark or ends in gershayim, as in כ ב or א ב. Those are refused.
-- A ב with no mark that stands apart from Adar and is joined to what follows, as in אדר ב-5784, is
-  refused, since it may mean "in".
+- A ב with no mark that has a space between Adar and it, and is joined to what follows by a slash, as
+  in אדר ב/5784, is refused too, since it may mean "in".
 - "Adar 1-2, 5784" and "Adar 1, 2, 5784" are refused, since they may be two days. "Adar 1 2, 5784" and
   "Adar 1, 14, 5784" are days of Adar I.
 - An entry with more than 200 letters, digits and marks is unreadable. Spaces, other punctuation and

@@ -113,6 +113,10 @@ it, the entry is refused:
 - `B` or `Beth` may be a note or a name. It says which Adar only if nothing but spaces or a dash comes
   between Adar and it, or if it's exactly `(B)` or `(b)`. A `B` with a full stop after it never does.
   So `14 Adar, Beth, 5784` and `14 Adar b. 5703` are refused.
+- `ב` may mean "in". If it's a word by itself, with no mark, and has a dash or a digit straight after
+  it, it's neither the day nor the second Adar. So `ב-ניסן תשפ"ז` and `ה' אדר,ב-5784` are refused. The
+  exception is where a dash alone joins Adar to it, as in `ה-אדר-ב-תשפד`. Between the day and the month
+  it still means "in".
 
 ## What it writes
 

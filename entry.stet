@@ -101,7 +101,7 @@ fn day_first(words: [Word]) -> Fields {
   year = words[1 + month_words..]
   if month_words > 1 and may_be_more_of_the_day(day.text, next) { fail Problem.unreadable }
   if year.is_empty() { fail Problem.incomplete }
-  if may_mean_in(words[month_words], year[0]) { fail Problem.unreadable }
+  if leads_into(day, next) or may_mean_in(words[month_words], year[0]) { fail Problem.unreadable }
   if months.has_stray_word(words[1..1 + month_words], year[0].gap) { fail Problem.unreadable }
   Fields { day: day.text, month, year }
 }
@@ -143,11 +143,18 @@ fn may_be_two_days(end_of_month: Word, day: Word) -> Bool {
   day.gap.has_dash or (day.gap.has_punctuation and day.text.to_int() == first.checked_add(1))
 }
 
-// A ב that stands apart from Adar and is joined to the next word may mean "in", and not Adar II.
+// A ב with no mark, and a dash or a digit straight after it, may mean "in" and not two.
+fn leads_into(word: Word, next: Word) -> Bool {
+  word.text == "ב"
+    and (next.gap.first == :dash or (next.gap.link == :touching and is_digits(next.text)))
+}
+
+// Such a ב is Adar II only if a dash alone joins Adar to it. One that has a space before it may
+// also mean "in" if anything else, such as a slash, joins it to the next word.
 fn may_mean_in(end_of_month: Word, next: Word) -> Bool {
-  end_of_month.text == "ב"
-    and end_of_month.gap.has_space
-    and not (next.gap.has_space or next.gap.is_break())
+  if end_of_month.text != "ב" or end_of_month.gap.link == :dash_alone { return false }
+  leads_into(end_of_month, next)
+    or (end_of_month.gap.has_space and not (next.gap.has_space or next.gap.is_break()))
 }
 
 // The longest names are a separate "in", and then two words such as "Adar Sheni".
