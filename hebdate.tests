@@ -298,3 +298,10 @@ test "a ב that means in isn't the day" {
   expect in_english(each(`ב ניסן תשפ"ז`, `ב'-ניסן-תשפ"ז`)) == "2 Nisan 5787 = 9 April 2027"
   expect in_english(`ט"ו ב-ניסן תשפ"ז`) == "15 Nisan 5787 = 22 April 2027"
 }
+
+test "a weekday's letter isn't taken for the day" {
+  expect read(each(`א' ל תשרי תשפ"ז`, `א' ל, תשרי תשפ"ז`, `ו' ב ניסן תשפ"ז`)) fails :unreadable
+  expect in_english(each(`א' לתשרי תשפ"ז`, `א' ל-תשרי תשפ"ז`))
+    == "1 Tishrei 5787 = 12 September 2026"
+  expect in_english(`ח' ל תשרי תשפ"ז`) == "8 Tishrei 5787 = 19 September 2026"
+}
