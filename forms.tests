@@ -423,3 +423,23 @@ test "a day is read across any gap, except a bare ב with a dash straight after 
     }
   }
 }
+
+test "after a day that may be a weekday, in has to be joined to the month" {
+  small_word = each("ב", "ל")
+  (name, month) = each(("תשרי", Month.tishrei), ("אדר ב'", Month.adar_2), ("Nisan", Month.nisan))
+  for day in 1..=30 {
+    for written in days(day) {
+      // Some days are refused however it's joined, as כ ב is, which may be the twenty-second.
+      joined = found_in("{written} {small_word}-{name} 5784")
+      if written.contains(geresh) { expect joined == date_if(true, day, month, 5784) }
+
+      may_be_weekday = ["א", "ב", "ג", "ד", "ה", "ו", "ז"].has(bare(written))
+      for gap in any_gaps() {
+        if gap.starts_with("'") or as_seen(gap).starts_with(`"`) { continue }  // That's a mark.
+        is_apart = may_be_weekday and as_seen(gap) is not "" | "-"
+        if as_seen(gap) == "" and joined is none { continue }
+        expect_found("{written} {small_word}{gap}{name} 5784", if is_apart { none } else { joined })
+      }
+    }
+  }
+}
