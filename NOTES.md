@@ -64,7 +64,8 @@
 - (א') or (ב') after Adar says which Adar it is, and is never a weekday.
 - A ב or ל by itself before the month means "in", unless it could be a day: it has a mark, as in
   א' ב' תשרי, it comes after a dash or punctuation, as in כ"ט-ל, or it continues or follows a day that
-  has no mark or ends in gershayim, as in כ ב or א ב. Those are refused.
+  has no mark or ends in gershayim, as in כ ב or א ב. Those are refused, as is one that README.md's
+  rule on a weekday's letter doesn't join to the month.
 - A ב with no mark that has a space between Adar and it, and is joined to what follows by a slash, as
   in אדר ב/5784, is refused too, since it may mean "in".
 - "Adar 1-2, 5784" and "Adar 1, 2, 5784" are refused, since they may be two days. "Adar 1 2, 5784" and

@@ -117,6 +117,9 @@ it, the entry is refused:
   it, it's neither the day nor the second Adar. So `ב-ניסן תשפ"ז` and `ה' אדר,ב-5784` are refused. The
   exception is where a dash alone joins Adar to it, as in `ה-אדר-ב-תשפד`. Between the day and the month
   it still means "in".
+- A day that's one letter from `א` to `ז` may be a weekday. After it, a `ב` or `ל` means "in" only if it
+  touches the month, or a dash alone joins it to the month. So `א' ל-תשרי תשפ"ז` is 1 Tishrei, and
+  `א' ל תשרי תשפ"ז`, which may be Sunday the thirtieth, is refused.
 
 ## What it writes
 

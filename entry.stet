@@ -101,6 +101,7 @@ fn day_first(words: [Word]) -> Fields {
   year = words[1 + month_words..]
   if month_words > 1 and may_be_more_of_the_day(day.text, next) { fail Problem.unreadable }
   if year.is_empty() { fail Problem.incomplete }
+  if may_be_weekday_and_day(day, next, words[2]) { fail Problem.unreadable }
   if leads_into(day, next) or may_mean_in(words[month_words], year[0]) { fail Problem.unreadable }
   if months.has_stray_word(words[1..1 + month_words], year[0].gap) { fail Problem.unreadable }
   Fields { day: day.text, month, year }
@@ -115,6 +116,12 @@ fn may_be_more_of_the_day(day: Str, next: Word) -> Bool {
   may_be_unfinished = not numerals.has_marks(day) or day.ends_with(numerals.gershayim)
   may_be_unfinished
     and (numerals.read(day + next.text) is not none or numerals.read(day) == value - 1)
+}
+
+// The first seven letters are also weekdays. A ב or ל after one may be the day, unless it's joined
+// to the month.
+fn may_be_weekday_and_day(first: Word, second: Word, month: Word) -> Bool {
+  second.text is "ב" | "ל" and not month.gap.joins() and numerals.read(first.text) is some(1..=7)
 }
 
 // As in "Nisan 15, 5787". The day has to be in digits, or the letter that says which Adar it is
