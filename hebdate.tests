@@ -305,3 +305,14 @@ test "a weekday's letter isn't taken for the day" {
     == "1 Tishrei 5787 = 12 September 2026"
   expect in_english(`ח' ל תשרי תשפ"ז`) == "8 Tishrei 5787 = 19 September 2026"
 }
+
+test "an entry in CSV's quotes gets the plain entry's answer" {
+  expect read(`"י""ד א""ב תשפ""ד"`) fails :unknown_month
+  expect in_english(`"י""ד אד""ב תשפ""ד"`) == "14 Adar II 5784 = 24 March 2024"
+}
+
+test "the library's own wordings are read in CSV's quotes" {
+  expect in_english(`"11 בספטמבר 2026, אחרי השקיעה"`)
+    == "1 Tishrei 5787 = 11 September 2026, after sunset"
+  expect in_english(`"א׳ בתשרי ה׳ אלפים"`) == "1 Tishrei 5000 = 8 September 1239"
+}
