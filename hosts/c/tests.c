@@ -50,7 +50,7 @@ static bool is_same_date(hebdate_HebrewDate a, hebdate_HebrewDate b) {
   return a.year == b.year && a.month == b.month && a.day == b.day;
 }
 
-// Expects a wording to be just this text, and to be read back as its date.
+// Expects a wording to be just this text, and to be read back as its date, in CSV's quotes too.
 static void expect_wording(hebdate_Text text, const char *wanted, hebdate_HebrewDate date,
                            bool lacks_thousands) {
   if (text.size != strlen(wanted) || memcmp(text.data, wanted, text.size) != 0) {
@@ -58,10 +58,17 @@ static void expect_wording(hebdate_Text text, const char *wanted, hebdate_Hebrew
     exit(1);
   }
 
-  hebdate_Reading reading = accepted(text.data, text.size);
-  assert(reading.days.size == 1 && is_same_date(reading.days.data[0].hebrew, date));
-  assert(reading.is_thousands_supplied == lacks_thousands && reading.shape.year == date.year);
-  hebdate_drop_Reading(&reading);
+  // No wording has a quotation mark of its own to double.
+  char quoted[200];
+  int size = snprintf(quoted, sizeof quoted, "\"%s\"", wanted);
+  assert(size < (int)sizeof quoted && !strchr(wanted, '"'));
+
+  hebdate_Reading readings[] = {accepted(text.data, text.size), accepted(quoted, (size_t)size)};
+  for (hebdate_Reading *reading = readings; reading < readings + 2; reading++) {
+    assert(reading->days.size == 1 && is_same_date(reading->days.data[0].hebrew, date));
+    assert(reading->is_thousands_supplied == lacks_thousands && reading->shape.year == date.year);
+    hebdate_drop_Reading(reading);
+  }
 }
 
 static void expect_hebrew_wording(const hebdate_Dates *dates) {
@@ -162,6 +169,10 @@ static void test_long_entries(void) {
   // Padding takes no memory, so there can be any amount of it.
   assert(read_long("14 Adar", " ", "5784") == ACCEPTED);
   assert(read_long("14 Adar 5784", "\u200f", "") == ACCEPTED);
+
+  // Nor does taking off CSV's quotes.
+  assert(read_long("\"14 Adar", " ", "5784\"") == ACCEPTED);
+  assert(read_long("\"1 Av ת", "\"\"", "\"") == hebdate_Problem_unreadable);
 }
 
 // Expects an anniversary's dates and weekday to agree with the C library's calendar, and all six of
