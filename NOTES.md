@@ -16,7 +16,7 @@
 4. A civil date that I mark as after sunset gives the next Hebrew day.
 5. Fifteen and sixteen are always written as nine plus six and nine plus seven, in days and in years.
 6. The wording that I get back can be read in again, for every year in the range, and gives the same
-   date.
+   date, with or without CSV's quoting.
 7. No entry, however garbled, stops the office program.
 8. A weekday's letter that stands apart from the year never moves my date by a thousand years.
 9. Nobody is missed or listed twice. Every later year has a day for each accepted entry, and spans
@@ -70,6 +70,9 @@
   in אדר ב/5784, is refused too, since it may mean "in".
 - "Adar 1-2, 5784" and "Adar 1, 2, 5784" are refused, since they may be two days. "Adar 1 2, 5784" and
   "Adar 1, 14, 5784" are days of Adar I.
+- An entry is in CSV's quotes if it begins and ends with a plain ", and each one inside is doubled.
+  Only spaces and unseen marks may be outside them. It gets the plain entry's answer, or its reason
+  for being refused, even if it was quoted more than once.
 - An entry with more than 200 letters, digits and marks is unreadable. Spaces, other punctuation and
   vowel points don't count.
 - A numeral's letters go from largest to smallest. Ten plus five or six, and some customary

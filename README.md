@@ -95,6 +95,7 @@ February. NOTES.md says which days are candidates.
 | Civil dates | `7 January 2027`, `Jan. 7, 2027`, `2027-01-07`, `7 בינואר 2027` |
 | Civil dates after sunset | `7 Jan 2027 after sunset`, `7 בינואר 2027 אחרי השקיעה` |
 | Civil dates in numbers | `13/4/1985`. For `3/4/1985`, pass `hebdate_Order_day_first` or `hebdate_Order_month_first` |
+| Any of those, quoted as in a CSV file | `"ט""ו בניסן תשפ""ז"`, `"Jan. 7, 2027"` |
 
 months.stet lists the spellings. It covers the Hebrew years 4000 to 6999, which are the civil years
 239 to 3239. NOTES.md has the finer rules, and the questions that are still open.

@@ -99,6 +99,46 @@ pub fn Gap.is_break(self) -> Bool { @has_punctuation or @has_of or (@has_dash an
 // with their marks.
 pub data Word { gap: Gap, text: Text }
 
+// An entry without CSV's quotes around it. It isn't copied, since it may be huge, so each quotation
+// mark of its own is still typed `copies` times.
+data Unquoted { text: Str, copies: Size } where copies >= 1
+
+// A list that went through CSV again has its entries quoted again.
+fn unquoted(text: Str) -> Unquoted {
+  var entry = Unquoted { text, copies: 1 }
+  loop {
+    decreases entry.text.size
+
+    entry = inside_quotes(entry) else return entry
+  }
+}
+
+// Returns none unless the whole entry is in quotes, and each quotation mark inside is doubled.
+fn inside_quotes(entry: Unquoted) -> Unquoted? {
+  claim if result is some(inner) { inner.text.size < entry.text.size }
+
+  open = try entry.text.find('"')
+  close = try entry.text.find_last('"')
+  if not is_padding(entry.text[..open]) or not is_padding(entry.text[close + 1..]) { return none }
+  text = try entry.text.slice(open + entry.copies, close + 1 - entry.copies)
+  copies = 2 * entry.copies
+
+  var run = 0
+  for byte in text.bytes {
+    if byte == '"' { run = (run + 1) % copies } else if run != 0 { return none }
+  }
+
+  if run == 0 { Unquoted { text, copies } } else { none }
+}
+
+fn is_padding(text: Str) -> Bool {
+  for symbol in text.chars {
+    if kind_of(symbol) is not some(:space | :ignored) { return false }
+  }
+
+  true
+}
+
 // Returns none for an unknown character, since one such as "?" may change what the entry means, and
 // for too many symbols. Gaps and vowel points take no more memory if they're long, and so aren't
 // counted.
@@ -110,9 +150,16 @@ pub fn split(text: Str) -> List<Word>? {
 
   var words = List<Word>(), word = "", last_kind = Kind.space, symbols = 0
   var gap_before = Gap {}, gap_after = Gap {}
-  for typed in text.chars {
+  entry = unquoted(text)
+  var quotes = 0
+  for typed in entry.text.chars {
     invariant 0 <= symbols <= max_symbols and word.size <= 4 * symbols
     invariant words.size + (if word.is_empty() { 0 } else { 1 }) <= symbols
+
+    if typed == '"' {
+      quotes = (quotes + 1) % entry.copies
+      if quotes != 0 { continue }
+    }
 
     symbol = plain_lower_case(typed)
     kind = try kind_of(symbol)
