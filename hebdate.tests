@@ -358,3 +358,13 @@ test "CSV's quotes don't count toward an entry's 200 symbols" {
   expect answer(longest).0 is not none
   expect_quotes_change_nothing(longest + each("", `"`))
 }
+
+test "what follows of at the start isn't the day" {
+  expect read(
+    each("-- of 2nd Adar 5784", "of 2nd Adar 5784", `בחודש ב' אדר תשפ"ד`)
+  ) fails :unreadable
+  expect in_english("the 2nd of Adar 5784")
+    == "2 Adar I 5784 = 11 February 2024 or 2 Adar II 5784 = 12 March 2024"
+  expect in_english("after sunset of 7 January 2027")
+    == "29 Tevet 5787 = 7 January 2027, after sunset"
+}
