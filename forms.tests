@@ -443,3 +443,46 @@ test "after a day that may be a weekday, in has to be joined to the month" {
     }
   }
 }
+
+// Each with the list's order, and whether it begins with its day.
+const entries_by_start: List<(Text, Order, Bool)> = [
+  ("2nd Adar 5784", :unknown, true),
+  (`ב' אדר תשפ"ד`, :unknown, true),
+  ("7 January 2027", :unknown, true),
+  ("7 January 2027 after sunset", :unknown, true),
+  ("13/4/1985", :unknown, true),
+  ("3/4/1985", :day_first, true),
+  ("4/4/1985", :day_first, true),
+  ("4/4/1985", :unknown, true),
+  ("Adar 2, 5784", :unknown, false),
+  ("Second Adar 14, 5784", :unknown, false),
+  ("January 7, 2027", :unknown, false),
+  ("4/13/1985", :unknown, false),
+  ("3/4/1985", :month_first, false),
+  ("4/4/1985", :month_first, false),
+  ("1985-04-04", :day_first, false),
+  ("after sunset 7 January 2027", :unknown, false),
+]
+
+test "of at the start gets an entry refused just if its day comes next" {
+  (plain, order, is_day_first) = each(entries_by_start)
+  wanted = entry.parse(plain, order)
+  for blank in ["", "-- ", "the -- ", "( ) ", "..."] {
+    for gap in [" ", " the ", ", ", " - "] {
+      for of in ["of", "Of", "בחודש", "לחודש"] {
+        expect_found("{blank}{of}{gap}{plain}", if is_day_first { none } else { wanted }, order)
+      }
+
+      for other in ["the", "שנת"] { expect_found("{blank}{other}{gap}{plain}", wanted, order) }
+    }
+  }
+}
+
+test "of after a sunset mark changes nothing" {
+  (plain, order, _) = each(entries_by_start)
+  for mark in marks_before[..] + marks_after {
+    for of in ["of", "of the", "בחודש", "לחודש"] {
+      expect_found("{mark} {of} {plain}", found_in("{mark} {plain}", order), order)
+    }
+  }
+}
