@@ -52,7 +52,8 @@
 - A date that's all numbers is civil. If the caller gives an order, a date that doesn't fit it is
   refused and not swapped. One that begins with its year is always year, month, day.
 - What follows "of" is never the day, or the rest of a month's name. So "the first of Adar 2" is
-  refused, as is "3rd of the 4th" in a month-first list.
+  refused, as is "3rd of the 4th" in a month-first list, and an entry that begins with "of", בחודש or
+  לחודש and then its day. An "of" after a sunset mark is the mark's, and may have the day after it.
 - St, nd, rd and th are an ordinal's ending only after a number of one or two digits. Elsewhere they
   make the entry unreadable. So the "Th" of "2027-01-07 Th" is dropped, whichever weekday that is.
 - An entry is one date. It's refused if it has a weekday, a name, a second date or a question mark.

@@ -55,6 +55,8 @@ fn without_fillers(words: [Word]) -> List<Word> {
         if not is_ordinal { fail Problem.unreadable }
       }
       "the" | "לפק" => {}
+      // "The year of" at the start doesn't show that a day was left blank, as the others do.
+      "שנת" if kept.is_empty() => {}
       "of" | "לחודש" | "בחודש" | "שנת" => gap.has_of = true
       else => {
         kept.push(Word { ..word, gap: replace(edit gap, Gap {}) })
@@ -70,12 +72,13 @@ fn without_fillers(words: [Word]) -> List<Word> {
 
 type Sunset = before | after
 
-// Removes words such as "after sunset" from the end or the start.
+// Removes words such as "after sunset" from the end, or from the start along with their "of".
 fn remove_sunset_mark(edit words: List<Word>) -> Sunset? {
   if words.size < 2 { return none }
   for at in [words.size - 2, 0] {
     if sunset_mark(words[at].text, words[at + 1].text) is some(mark) {
       words.remove_range(at, at + 2)
+      if at < words.size { words[at].gap.has_of = false }
       return mark
     }
   }
@@ -101,7 +104,7 @@ fn day_first(words: [Word]) -> Fields {
   year = words[1 + month_words..]
   if month_words > 1 and may_be_more_of_the_day(day.text, next) { fail Problem.unreadable }
   if year.is_empty() { fail Problem.incomplete }
-  if may_be_weekday_and_day(day, next, words[2]) { fail Problem.unreadable }
+  if day.gap.has_of or may_be_weekday_and_day(day, next, words[2]) { fail Problem.unreadable }
   if leads_into(day, next) or may_mean_in(words[month_words], year[0]) { fail Problem.unreadable }
   if months.has_stray_word(words[1..1 + month_words], year[0].gap) { fail Problem.unreadable }
   Fields { day: day.text, month, year }
@@ -208,6 +211,8 @@ fn numeric_entry(a: Word, b: Word, c: Word, order: Order, is_after_sunset: Bool)
 
   // "The 3rd of the 4th" has its day first, whatever the list's order is.
   if second.gap.has_of and day != number(first.text) { fail Problem.unreadable }
+  begins_with_day = pair_order != :month_first and day == number(first.text)
+  if begins_with_day and first.gap.has_of { fail Problem.unreadable }
   CivilEntry { year, month, day, is_after_sunset }
 }
 
