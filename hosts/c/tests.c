@@ -2,6 +2,7 @@
 #undef NDEBUG
 #define _DEFAULT_SOURCE
 #include <assert.h>
+#include <pthread.h>
 #include <stdio.h>
 #include <stdlib.h>
 #include <string.h>
@@ -110,13 +111,14 @@ static uint64_t add_to_hash(uint64_t hash, hebdate_Text text) {
   return hash;
 }
 
-// Goes through every day from 1 Tishrei 4000 to 29 Elul 6999, and the evening that begins it.
-static void test_every_day(void) {
-  uint64_t hash = 0xcbf29ce484222325;
-  for (time_t day = -631977; day <= 463754; day++) {
+// These are 1 Tishrei 4000 and 29 Elul 6999.
+enum { FIRST_DAY = -631977, LAST_DAY = 463754, THREADS = 4 };
+
+// Checks the wordings of one thread's share of the days, and of the evenings that begin them.
+static void *expect_wordings_from(void *start) {
+  for (time_t day = *(const time_t *)start; day <= LAST_DAY; day += THREADS) {
     hebdate_Reading daytime = read_day(day, false), evening = read_day(day - 1, true);
     const hebdate_Dates *dates = &daytime.days.data[0];
-    hash = add_to_hash(hash, dates->hebrew_wording.english);
     assert(is_same_date(evening.days.data[0].hebrew, dates->hebrew));
     expect_hebrew_wording(dates);
     expect_civil_wording(dates);
@@ -125,6 +127,25 @@ static void test_every_day(void) {
     hebdate_drop_Reading(&evening);
   }
 
+  return NULL;
+}
+
+static void test_every_day(void) {
+  pthread_t threads[THREADS];
+  time_t starts[THREADS];
+  for (int i = 0; i < THREADS; i++) {
+    starts[i] = FIRST_DAY + i;
+    assert(pthread_create(&threads[i], NULL, expect_wordings_from, &starts[i]) == 0);
+  }
+
+  uint64_t hash = 0xcbf29ce484222325;
+  for (time_t day = FIRST_DAY; day <= LAST_DAY; day++) {
+    hebdate_Reading daytime = read_day(day, false);
+    hash = add_to_hash(hash, daytime.days.data[0].hebrew_wording.english);
+    hebdate_drop_Reading(&daytime);
+  }
+
+  for (int i = 0; i < THREADS; i++) assert(pthread_join(threads[i], NULL) == 0);
   assert(hash == icu_hash);
 }
 
@@ -208,7 +229,7 @@ static void expect_every_year(const char *entry, int64_t entry_year) {
   assert(result.kind == hebdate_AnniversaryListOrProblem_ok);
 
   size_t at = 0;
-  time_t previous = -631977;
+  time_t previous = FIRST_DAY;
   for (int64_t year = entry_year + 1; year <= hebdate_last_year; year++) {
     int64_t count = 0;
     while (at + count < result.ok.size && result.ok.data[at + count].hebrew.year == year) count++;
