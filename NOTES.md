@@ -1,11 +1,5 @@
 # Notes
 
-## Open questions
-- Should a year before 5100 or after 5999 lose its thousands in Hebrew too? The ticket on plaques and
-  notices makes no exception, but there it clashes with rule 6. Without them, 4965 would read back as
-  5965, 6787 as 5787, and 5087 would be refused, while 6000 would have no letters left. So those years
-  keep their thousands. That affects no date from the civil years 1340 to 2238.
-
 ## Rules that must always hold
 1. The Hebrew date and the civil date that I get back are the same day.
 2. I never get a date that its year doesn't have, such as 30 Kislev in a short year. An entry with
@@ -79,7 +73,8 @@
 - A numeral's letters go from largest to smallest. Ten plus five or six, and some customary
   reorderings such as תשד"מ and ח"י, are read too, and are written back in the regular form.
 - Hebrew wording leaves out the thousands of a year from 5100 to 5999, with their geresh, and adds
-  nothing in their place. Other years keep them. The year is in full in English, and as a number.
+  nothing in their place. Other years keep them, since the wording must read back. The year is in full
+  in English, and as a number.
 - Hebrew wording uses the true geresh and gershayim, and has no final letters in its numerals.
 - The report that the thousands were supplied is about the entry as it was written. So a wording
   without them gets that report when it's read in again.

@@ -63,6 +63,9 @@ First make a span, with `hebdate_year_span` for a Hebrew year or `hebdate_civil_
 dates. Either may be refused, with a `SpanProblem` that `hebdate_explain_span` puts in English. Then
 pass the span with each entry, which is refused just as `hebdate_read` would refuse it.
 
+The caller has to check that a span wasn't refused. The library doesn't check it again, so passing a
+refused one may give an empty list and no error.
+
 ```c
 hebdate_SpanEnd from = {.year = 2027, .month = 3, .day = 1}, to = {.year = 2027, .month = 3, .day = 31};
 hebdate_SpanOrSpanProblem march = hebdate_civil_span(&from, &to);
@@ -98,12 +101,18 @@ February. NOTES.md says which days are candidates.
 | Any of those, quoted as in a CSV file | `"ט""ו בניסן תשפ""ז"`, `"Jan. 7, 2027"` |
 
 months.stet lists the spellings. It covers the Hebrew years 4000 to 6999, which are the civil years
-239 to 3239. NOTES.md has the finer rules, and the questions that are still open.
+239 to 3239. NOTES.md has the finer rules.
 
 The text can't settle everything, so the library has these limits:
 - A letter that stands before the year may be a weekday. So a letter for the thousands other than ה
   has to touch the rest of the year, as in `ד'תתקס"ה`, or be followed by `אלפים`. Otherwise the entry
-  is unreadable, as `ט"ז ניסן ו' תשפ"ז` is. ה may stand apart.
+  is unreadable, as `ט"ז ניסן ו' תשפ"ז` is. ה may stand apart from any year, so
+  `ט"ו ניסן (ה') פ"ז` is in 5087.
+- Any number from 100 to 999 in the year's place is a year, however unlikely. `3 Tevet 574` is in 5574,
+  and a word whose letters make such a number, such as `ת"א`, is read as one.
+- A number before the month is the day, even if it was a row's number. So `7) Adar 2, 5784` is the
+  seventh of Adar II.
+- Civil dates are Gregorian, even before 1582. A Julian date has to be converted first.
 - Every entry is taken to have a day, so `Adar 2 5784` is the second of Adar, and not Adar II.
 - `(א')` or `(ב')` after Adar says which Adar it is, and is never a weekday.
 
@@ -133,7 +142,7 @@ wording and the number always have the year in full.
 
 The proofs are about dates as numbers. Three jobs are only tested, and the rules below rely on them:
 - **Reading the text.** Nothing proves that the date or the sunset mark found in an entry is the one
-  that was written, or that a well-written entry is read at all. REVIEWS.md has some that are misread.
+  that was written, or that a well-written entry is read at all. The limits above show some that are misread.
 - **Writing the text.** Each wording is proved to be made from the date beside it, but not to spell
   that date correctly, or to read back as it.
 - **Matching the real calendar.** The proofs take the library's word for when each year begins and how
@@ -189,11 +198,15 @@ These are only tested:
   small word, a dash or an ordinal's ending, and expects no other date.
 - That a weekday's letter, other than ה, isn't taken for the thousands if it stands apart from the
   year, and which month an abbreviation names.
+- The rules for `We`, `B`, `Beth`, `ב`, `ל` and an "of" at the start, so also that a word that's set
+  apart from Adar never chooses the month. forms.tests tries each with many gaps around it.
+- That an entry in CSV's quotes gets the plain entry's answer.
 - Which reason is given for refusing an entry, a year or a span.
 - The anniversary rules a second way: yearly.tests compares every date with a slow model, in a year of
   each length.
 - What the wording says, including the letters for 15 and 16 as they're printed. All four wordings of
-  every day, and the civil ones of every evening, match a plain version in C and read back as that day.
+  every day, and the civil ones of every evening, match a plain version in C and read back as that day,
+  with or without CSV's quotes.
 - The memory that `hebdate_read` takes. Entries of up to 8 MB are read with the library held to 64 KB.
 - The C interface, the weekdays' names, and `datelist`'s options and rows, by hosts/c/tests.c and
   test/hosts.sh.

@@ -1,5 +1,8 @@
 # Reviews
 
+The four bugs below have since been fixed. The owner has answered the questions, or left those
+entries as they were. README.md and NOTES.md say what holds today.
+
 ## 2027-01-08, at 24fbd1b
 
 Two bugs, both in reading unusual text. None was found in the calendar, the wording or the
