@@ -123,12 +123,12 @@ fn inside_quotes(entry: Unquoted) -> Unquoted? {
   text = try entry.text.slice(open + entry.copies, close + 1 - entry.copies)
   copies = 2 * entry.copies
 
-  var run = 0
+  var quotes = 0
   for byte in text.bytes {
-    if byte == '"' { run = (run + 1) % copies } else if run != 0 { return none }
+    if byte == '"' { quotes += 1 } else if quotes % copies != 0 { return none }
   }
 
-  if run == 0 { Unquoted { text, copies } } else { none }
+  if quotes % copies == 0 { Unquoted { text, copies } } else { none }
 }
 
 fn is_padding(text: Str) -> Bool {
