@@ -368,3 +368,30 @@ test "what follows of at the start isn't the day" {
   expect in_english("after sunset of 7 January 2027")
     == "29 Tevet 5787 = 7 January 2027, after sunset"
 }
+
+test "doubled marks with no quotes around them aren't CSV's quoting" {
+  expect in_english(`י""ד א""ב תשפ""ד`) == "14 Av 5784 = 18 August 2024"
+}
+
+test "a ל before a dash, or a ב that touches a Latin name, is the day" {
+  expect in_english(`ל-ניסן תשפ"ז`) == "30 Nisan 5787 = 7 May 2027"
+  expect in_english("בNisan 5787") == "2 Nisan 5787 = 9 April 2027"
+}
+
+test "a year is read however unlikely it is" {
+  expect in_english("3 Tevet 574") == "3 Tevet 5574 = 26 December 1813"
+  expect in_english(`ט"ו ניסן ת"א`) == "15 Nisan 5401 = 26 March 1641"
+  expect in_english(`ט"ו ניסן (ה') פ"ז`) == "15 Nisan 5087 = 15 April 1327"
+  expect in_english("15 Nisan 5887") == "15 Nisan 5887 = 29 March 2127"
+}
+
+test "a number before the month is the day, even if it was a row's number" {
+  expect in_english("7) Adar 2, 5784") == "7 Adar II 5784 = 17 March 2024"
+  expect read("7) Adar 3, 5784") fails :unreadable
+  expect in_english("2nd Adar 1, 5784") == "2 Adar I 5784 = 11 February 2024"
+}
+
+test "civil dates are Gregorian, even before that calendar began" {
+  expect in_english("10 October 1582") == "14 Tishrei 5343 = 10 October 1582"
+  expect read("29 February 1500") fails :no_such_day
+}

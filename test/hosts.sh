@@ -80,6 +80,15 @@ expect_short_rows \
   "1 | refused: the entry isn't a date in a known form" \
   '2 | 12 Adar II 5787 | 21 March 2027 | Sunday | 3 | only day'
 
+# An entry in a later year has no anniversary yet, and that isn't a refusal.
+echo 15 Nisan 5887 | expect_status 0 dist/datelist --year 5787
+expect_rows
+
+# A sunset mark counts inside CSV's quotes.
+echo '"Dec 10, 1980, after sunset"' | expect_status 0 dist/datelist --year 5787
+expect_rows \
+  '1 | 4 Tevet 5787 | ד׳ בטבת תשפ״ז | 14 December 2026 | 14 בדצמבר 2026 | Monday | 13 December 2026, after sunset | 13 בדצמבר 2026, אחרי השקיעה | 46 | only day'
+
 echo 30 Adar 5784 | expect_status 0 dist/datelist --year 5788
 expect_short_rows \
   '1 | 30 Shevat 5788 | 27 February 2028 | Sunday | 4 | 1 of 3, no thirtieth' \
