@@ -2,10 +2,11 @@
 
 import time
 import ./calendar { Month }
+import ./gap { Gap }
 import ./months { AnyMonth }
 import ./numerals
 import ./problem { Problem }
-import ./words as splitting { Gap, Word }
+import ./words as splitting { Word }
 
 must not panic
 
@@ -45,9 +46,9 @@ fn is_digits(word: Str) -> Bool { word.bytes.all(byte => byte.is_digit()) }
 
 // Moves the words that aren't a part of the date into the gaps, as in "the 15th of Nisan".
 fn without_fillers(words: [Word]) -> List<Word> {
-  var kept = List<Word>(), gap = Gap {}
+  var kept = List<Word>(), gap = Gap(), follows_of = false
   for at, word in words {
-    gap = gap.plus(word.gap)
+    gap.append(word.gap)
     match numerals.without_marks(word.text) {
       "st" | "nd" | "rd" | "th" => {
         // After a year, "Th" is more likely a weekday.
@@ -57,14 +58,16 @@ fn without_fillers(words: [Word]) -> List<Word> {
       "the" | "לפק" => {}
       // "The year of" at the start doesn't show that a day was left blank, as the others do.
       "שנת" if kept.is_empty() => {}
-      "of" | "לחודש" | "בחודש" | "שנת" => gap.has_of = true
+      "of" | "לחודש" | "בחודש" | "שנת" => follows_of = true
       else => {
-        kept.push(Word { ..word, gap: replace(edit gap, Gap {}) })
+        kept.push(Word { ..word, gap, follows_of })
+        gap = Gap()
+        follows_of = false
         continue
       }
     }
 
-    gap = gap.plus(splitting.other_gap)
+    gap.push(:filler)
   }
 
   kept
@@ -78,7 +81,7 @@ fn remove_sunset_mark(edit words: List<Word>) -> Sunset? {
   for at in [words.size - 2, 0] {
     if sunset_mark(words[at].text, words[at + 1].text) is some(mark) {
       words.remove_range(at, at + 2)
-      if at < words.size { words[at].gap.has_of = false }
+      if at < words.size { words[at].follows_of = false }
       return mark
     }
   }
@@ -104,7 +107,7 @@ fn day_first(words: [Word]) -> Fields {
   year = words[1 + month_words..]
   if month_words > 1 and may_be_more_of_the_day(day.text, next) { fail Problem.unreadable }
   if year.is_empty() { fail Problem.incomplete }
-  if day.gap.has_of or may_be_weekday_and_day(day, next, words[2]) { fail Problem.unreadable }
+  if day.follows_of or may_be_weekday_and_day(day, next, words[2]) { fail Problem.unreadable }
   if leads_into(day, next) or may_mean_in(words[month_words], year[0]) { fail Problem.unreadable }
   if months.has_stray_word(words[1..1 + month_words], year[0].gap) { fail Problem.unreadable }
   Fields { day: day.text, month, year }
@@ -115,7 +118,10 @@ fn day_first(words: [Word]) -> Fields {
 // unfinished day, or be the day after it.
 fn may_be_more_of_the_day(day: Str, next: Word) -> Bool {
   value = numerals.read(next.text) else return false
-  if numerals.has_marks(next.text) or next.gap.has_dash or next.gap.has_punctuation { return true }
+  if numerals.has_marks(next.text) or next.gap.has_dash_or_slash() or next.gap.has_punctuation() {
+    return true
+  }
+
   may_be_unfinished = not numerals.has_marks(day) or day.ends_with(numerals.gershayim)
   may_be_unfinished
     and (numerals.read(day + next.text) is not none or numerals.read(day) == value - 1)
@@ -124,7 +130,9 @@ fn may_be_more_of_the_day(day: Str, next: Word) -> Bool {
 // The first seven letters are also weekdays. A ב or ל after one may be the day, unless it's joined
 // to the month.
 fn may_be_weekday_and_day(first: Word, second: Word, month: Word) -> Bool {
-  second.text is "ב" | "ל" and not month.gap.joins() and numerals.read(first.text) is some(1..=7)
+  second.text is "ב" | "ל"
+    and not month.gap.is_at_most_one_dash()
+    and numerals.read(first.text) is some(1..=7)
 }
 
 // As in "Nisan 15, 5787". The day has to be in digits, or the letter that says which Adar it is
@@ -135,7 +143,7 @@ fn month_first(words: [Word]) -> Fields {
       and months.named(words[..words.size - 2]) is some(month) {
     end_of_month = words[words.size - 3]
     day = words[words.size - 2]
-    if day.gap.has_of or may_be_two_days(end_of_month, day) or may_mean_in(end_of_month, day) {
+    if day.follows_of or may_be_two_days(end_of_month, day) or may_mean_in(end_of_month, day) {
       fail Problem.unreadable
     }
 
@@ -150,21 +158,22 @@ fn month_first(words: [Word]) -> Fields {
 // "Adar 1-2" and "Adar 1, 2" may be two days, and not the second day of Adar I.
 fn may_be_two_days(end_of_month: Word, day: Word) -> Bool {
   first = end_of_month.text.to_int() else return false
-  day.gap.has_dash or (day.gap.has_punctuation and day.text.to_int() == first.checked_add(1))
+  day.gap.has_dash_or_slash()
+    or (day.gap.has_punctuation() and day.text.to_int() == first.checked_add(1))
 }
 
 // A ב with no mark, and a dash or a digit straight after it, may mean "in" and not two.
 fn leads_into(word: Word, next: Word) -> Bool {
   word.text == "ב"
-    and (next.gap.first == :dash or (next.gap.link == :touching and is_digits(next.text)))
+    and (next.gap.starts_with(:dash) or (next.gap.is_empty() and is_digits(next.text)))
 }
 
 // Such a ב is Adar II only if a dash alone joins Adar to it. One that has a space before it may
 // also mean "in" if anything else, such as a slash, joins it to the next word.
 fn may_mean_in(end_of_month: Word, next: Word) -> Bool {
-  if end_of_month.text != "ב" or end_of_month.gap.link == :dash_alone { return false }
-  leads_into(end_of_month, next)
-    or (end_of_month.gap.has_space and not (next.gap.has_space or next.gap.is_break()))
+  if end_of_month.text != "ב" or end_of_month.gap.is_one_dash() { return false }
+  is_next_apart = next.gap.has(:space) or next.gap.has_punctuation() or next.follows_of
+  leads_into(end_of_month, next) or (end_of_month.gap.has(:space) and not is_next_apart)
 }
 
 // The longest names are a separate "in", and then two words such as "Adar Sheni".
@@ -191,7 +200,7 @@ fn hebrew_entry(fields: Fields, month: Month) -> HebrewEntry {
   // A letter that stands apart may be a weekday, unless the word for thousands comes next. With a
   // five it makes no difference, since 5000 would be supplied.
   if fields.year is [_, next, ..] and year / 1000 != 5 {
-    if next.text != "אלפים" or next.gap.has_of { fail Problem.unreadable }
+    if next.text != "אלפים" or next.follows_of { fail Problem.unreadable }
   }
 
   HebrewEntry { year, month, day }
@@ -210,9 +219,9 @@ fn numeric_entry(a: Word, b: Word, c: Word, order: Order, is_after_sunset: Bool)
   (day, month) = day_and_month(number(first.text), number(second.text), pair_order)
 
   // "The 3rd of the 4th" has its day first, whatever the list's order is.
-  if second.gap.has_of and day != number(first.text) { fail Problem.unreadable }
+  if second.follows_of and day != number(first.text) { fail Problem.unreadable }
   begins_with_day = pair_order != :month_first and day == number(first.text)
-  if begins_with_day and first.gap.has_of { fail Problem.unreadable }
+  if begins_with_day and first.follows_of { fail Problem.unreadable }
   CivilEntry { year, month, day, is_after_sunset }
 }
 
@@ -247,7 +256,7 @@ fn civil_year(word: Word) -> Int {
 
 // No year is negative, and without its sign it would be another year.
 fn year_in_digits(word: Word) -> Int? {
-  if word.gap.ends_in_minus { none } else { word.text.to_int() }
+  if word.gap.ends_with_space_and_dash() { none } else { word.text.to_int() }
 }
 
 fn number(word: Str) -> Int { word.to_int() else fail Problem.unreadable }

@@ -2,8 +2,9 @@
 
 import time
 import ./calendar { Month }
+import ./gap { Gap }
 import ./numerals { geresh, gershayim }
-import ./words as splitting { Gap, Word }
+import ./words as splitting { Word }
 
 must not panic
 
@@ -52,7 +53,7 @@ pub type AnyMonth = hebrew(Month) | civil(time.Month)
 // guessed at, since Nisan and Sivan, or Adar I and Adar II, are only a slip apart.
 pub fn named(words: [Word]) -> AnyMonth? {
   if words.any(word => is_marked_as_something_else(word.text)) { return none }
-  if words.size > 1 and words[1..].any(word => word.gap.has_of) { return none }
+  if words.size > 1 and words[1..].any(word => word.follows_of) { return none }
   name = numerals.without_marks(words.map(word => word.text[..]).join(" "))
   last = try words.last()
 
@@ -64,13 +65,13 @@ pub fn named(words: [Word]) -> AnyMonth? {
 // person, and b. "born".
 pub fn has_stray_word(name: [Word], after: Gap) -> Bool {
   last = name.last() else return false
-  is_beside_adar = last.gap.link != :set_apart
-  is_in_brackets = last.gap.last == :open_bracket and after.first == :close_bracket
+  is_beside_adar = last.gap.is_at_most_spaces_and_one_dash()
+  is_in_brackets = last.gap.ends_with(:open_bracket) and after.starts_with(:close_bracket)
   match last.text {
-    "adar" => name.any(word => word.text == "we") and not last.gap.joins()
+    "adar" => name.any(word => word.text == "we") and not last.gap.is_at_most_one_dash()
     "beth" => not is_beside_adar
-    "b" => after.first == :full_stop or not (is_beside_adar or is_in_brackets)
-    "adarb" | "adorb" => after.first == :full_stop
+    "b" => after.starts_with(:full_stop) or not (is_beside_adar or is_in_brackets)
+    "adarb" | "adorb" => after.starts_with(:full_stop)
     else => false
   }
 }

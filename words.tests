@@ -1,4 +1,4 @@
-import ./helpers { typeset }
+import ./helpers { gap_of, typeset }
 
 fn joined(text: Str) -> Text? {
   split(text).map(words => words.map(word => word.text).join("|"))
@@ -25,11 +25,11 @@ test "an entry may have 200 symbols, and any amount of padding" {
   expect split(piece.repeat(201)) is none
 }
 
-fn after_dashes(text: Str) -> Text? {
-  (try split(text)).filter(word => word.gap.has_dash).map(word => word.text).join("|")
+fn after_dash_or_slash(text: Str) -> Text? {
+  (try split(text)).filter(word => word.gap.has_dash_or_slash()).map(word => word.text).join("|")
 }
 
-test after_dashes {
+test after_dash_or_slash {
   "1-2"              => "2"
   "Adar 12th / 13th" => "13"
   "Adar-1 2-5784"    => "1|5784"
@@ -40,28 +40,24 @@ test after_dashes {
 fn last_gap(text: Str) -> Gap? { (try split(text)).last()?.gap }
 
 test "a word has just the gap before it" {
-  expect last_gap("1, 2nd") == Gap {}
-  expect last_gap("1-2 3") == Gap { has_space: true, link: :spaces, first: :space, last: :space }
-  expect last_gap("1 2\u{200f}/3") == Gap { ..other_gap, has_dash: true }
-  expect last_gap(`1"2`) == Gap { ..other_gap, has_punctuation: true }
-  expect last_gap("1 - (2)") == Gap {
-    has_space: true,
-    has_dash: true,
-    has_punctuation: true,
-    link: :set_apart,
-    first: :space,
-    last: :open_bracket,
-  }
+  expect last_gap("1, 2nd") == Gap()
+  expect last_gap("1-2 3") == gap_of([:space])
+  expect last_gap("1 2\u{200f}/3") == gap_of([:slash])
+  expect last_gap(`1"2`) == gap_of([:quote])
+  expect last_gap("1 - (2)") == gap_of([:space, :dash, :space, :open_bracket])
+  expect last_gap("(1.),2") == gap_of([:full_stop, :close_bracket, :comma])
 }
 
 test "a mark is in the gap only if it ends its word" {
-  expect last_gap(each("a'1", "א'1", `א"1`)) == other_gap
-  expect last_gap(each("a'b1", "א'ב1", `א"ב1`)) == Gap {}
+  expect last_gap(each("a'1", "א'1", `א"1`)) == gap_of([:word_mark])
+  expect last_gap(each("a'b1", "א'ב1", `א"ב1`)) == Gap()
 }
 
+fn has_minus(text: Str) -> Bool? { last_gap(text).map(gap => gap.ends_with_space_and_dash()) }
+
 test "a minus sign is a dash that has a space before it and nothing after it" {
-  expect last_gap(each("-1", "1 -2", "1 - -2", "\u{feff}-\u{200e}1"))?.ends_in_minus == true
-  expect last_gap(each("1-2", "1 - 2", "1 --2", "1 (-2)", "1 /2", "-1st"))?.ends_in_minus == false
+  expect has_minus(each("-1", "1 -2", "1 - -2", "\u{feff}-\u{200e}1")) == true
+  expect has_minus(each("1-2", "1 - 2", "1 --2", "1 (-2)", "1 /2", "-1st")) == false
 }
 
 // Every character that does the same as a sample one, between two Hebrew letters.
