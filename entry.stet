@@ -2,10 +2,11 @@
 
 import time
 import ./calendar { Month }
+import ./fields as finding { Fields }
 import ./gap { Gap }
-import ./months { AnyMonth }
 import ./numerals
 import ./problem { Problem }
+import ./refusals
 import ./words as splitting { Word }
 
 must not panic
@@ -23,17 +24,12 @@ pub type Order = unknown | day_first | month_first
 pub fn parse(text: Str, order: Order = :unknown) -> Entry {
   var words = without_fillers(splitting.split(text) else fail Problem.unreadable)
   is_after_sunset = remove_sunset_mark(edit words) == :after
-  if words is [a, b, c] and words.all(word => is_digits(word.text)) {
+  if words is [a, b, c] and words.all(word => word.is_digits()) {
     return :civil(numeric_entry(a, b, c, order, is_after_sunset))
   }
 
-  first = words.first() else fail Problem.incomplete
-  fields = if is_digits(first.text) or numerals.read(first.text) is not none {
-    day_first(words)
-  } else {
-    month_first(words)
-  }
-
+  fields = Fields.of(words)
+  refusals.check(fields)
   match fields.month {
     // That could be the evening that begins the date, or the one that ends it.
     :hebrew(_) if is_after_sunset => fail Problem.sunset_on_hebrew_date
@@ -42,19 +38,13 @@ pub fn parse(text: Str, order: Order = :unknown) -> Entry {
   }
 }
 
-fn is_digits(word: Str) -> Bool { word.bytes.all(byte => byte.is_digit()) }
-
 // Moves the words that aren't a part of the date into the gaps, as in "the 15th of Nisan".
 fn without_fillers(words: [Word]) -> List<Word> {
   var kept = List<Word>(), gap = Gap(), follows_of = false
   for at, word in words {
     gap.append(word.gap)
     match numerals.without_marks(word.text) {
-      "st" | "nd" | "rd" | "th" => {
-        // After a year, "Th" is more likely a weekday.
-        is_ordinal = at > 0 and is_digits(words[at - 1].text) and words[at - 1].text.size <= 2
-        if not is_ordinal { fail Problem.unreadable }
-      }
+      "st" | "nd" | "rd" | "th" => refusals.refuse_stray_ordinal_ending(words[..at])
       "the" | "לפק" => {}
       // "The year of" at the start doesn't show that a day was left blank, as the others do.
       "שנת" if kept.is_empty() => {}
@@ -98,111 +88,14 @@ fn sunset_mark(first: Str, second: Str) -> Sunset? {
   }
 }
 
-data Fields { day: Text, month: AnyMonth, year: List<Word> }
-
-// As in "15 Nisan 5787".
-fn day_first(words: [Word]) -> Fields {
-  [day, next, ..] = words else fail Problem.incomplete
-  (month, month_words) = leading_month(words[1..]) else fail Problem.unknown_month
-  year = words[1 + month_words..]
-  if month_words > 1 and may_be_more_of_the_day(day.text, next) { fail Problem.unreadable }
-  if year.is_empty() { fail Problem.incomplete }
-  if day.follows_of or may_be_weekday_and_day(day, next, words[2]) { fail Problem.unreadable }
-  if leads_into(day, next) or may_mean_in(words[month_words], year[0]) { fail Problem.unreadable }
-  if months.has_stray_word(words[1..1 + month_words], year[0].gap) { fail Problem.unreadable }
-  Fields { day: day.text, month, year }
-}
-
-// The letters for 2 and 30 also mean "in" and "of", and so pass for the start of a month's name.
-// With a mark, or after a dash or a comma, they're numbers. After a space they may still end an
-// unfinished day, or be the day after it.
-fn may_be_more_of_the_day(day: Str, next: Word) -> Bool {
-  value = numerals.read(next.text) else return false
-  if numerals.has_marks(next.text) or next.gap.has_dash_or_slash() or next.gap.has_punctuation() {
-    return true
-  }
-
-  may_be_unfinished = not numerals.has_marks(day) or day.ends_with(numerals.gershayim)
-  may_be_unfinished
-    and (numerals.read(day + next.text) is not none or numerals.read(day) == value - 1)
-}
-
-// The first seven letters are also weekdays. A ב or ל after one may be the day, unless it's joined
-// to the month.
-fn may_be_weekday_and_day(first: Word, second: Word, month: Word) -> Bool {
-  second.text is "ב" | "ל"
-    and not month.gap.is_at_most_one_dash()
-    and numerals.read(first.text) is some(1..=7)
-}
-
-// As in "Nisan 15, 5787". The day has to be in digits, or the letter that says which Adar it is
-// could be taken for a missing day.
-fn month_first(words: [Word]) -> Fields {
-  if words.size >= 3
-      and is_digits(words[words.size - 2].text)
-      and months.named(words[..words.size - 2]) is some(month) {
-    end_of_month = words[words.size - 3]
-    day = words[words.size - 2]
-    if day.follows_of or may_be_two_days(end_of_month, day) or may_mean_in(end_of_month, day) {
-      fail Problem.unreadable
-    }
-
-    if months.has_stray_word(words[..words.size - 2], day.gap) { fail Problem.unreadable }
-    return Fields { day: day.text, month, year: words.last_items(1) }
-  }
-
-  (_, month_words) = leading_month(words) else fail Problem.unreadable
-  fail if words.size - month_words < 2 { Problem.incomplete } else { Problem.unreadable }
-}
-
-// "Adar 1-2" and "Adar 1, 2" may be two days, and not the second day of Adar I.
-fn may_be_two_days(end_of_month: Word, day: Word) -> Bool {
-  first = end_of_month.text.to_int() else return false
-  day.gap.has_dash_or_slash()
-    or (day.gap.has_punctuation() and day.text.to_int() == first.checked_add(1))
-}
-
-// A ב with no mark, and a dash or a digit straight after it, may mean "in" and not two.
-fn leads_into(word: Word, next: Word) -> Bool {
-  word.text == "ב"
-    and (next.gap.starts_with(:dash) or (next.gap.is_empty() and is_digits(next.text)))
-}
-
-// Such a ב is Adar II only if a dash alone joins Adar to it. One that has a space before it may
-// also mean "in" if anything else, such as a slash, joins it to the next word.
-fn may_mean_in(end_of_month: Word, next: Word) -> Bool {
-  if end_of_month.text != "ב" or end_of_month.gap.is_one_dash() { return false }
-  is_next_apart = next.gap.has(:space) or next.gap.has_punctuation() or next.follows_of
-  leads_into(end_of_month, next) or (end_of_month.gap.has(:space) and not is_next_apart)
-}
-
-// The longest names are a separate "in", and then two words such as "Adar Sheni".
-const max_month_words = 3
-
-// Returns the month with the longest name that the words begin with, and how many it takes.
-fn leading_month(words: [Word]) -> (AnyMonth, Size)? {
-  claim if result is some((_, size)) { size <= words.size }
-
-  for size in reverse 1..=min(words.size, max_month_words) {
-    if months.named(words[..size]) is some(month) { return (month, size) }
-  }
-
-  none
-}
-
 fn hebrew_entry(fields: Fields, month: Month) -> HebrewEntry {
-  day = fields.day.to_int() else numerals.read(fields.day) else fail Problem.unreadable
+  day = fields.day.text.to_int() else numerals.read(fields.day.text) else fail Problem.unreadable
   in_digits = if fields.year is [word] { year_in_digits(word) } else { none }
   year = in_digits
     else numerals.read_year(fields.year.map(word => word.text))
     else fail Problem.unreadable
 
-  // A letter that stands apart may be a weekday, unless the word for thousands comes next. With a
-  // five it makes no difference, since 5000 would be supplied.
-  if fields.year is [_, next, ..] and year / 1000 != 5 {
-    if next.text != "אלפים" or next.follows_of { fail Problem.unreadable }
-  }
-
+  refusals.refuse_weekday_as_thousands(fields.year, year)
   HebrewEntry { year, month, day }
 }
 
@@ -216,12 +109,14 @@ fn numeric_entry(a: Word, b: Word, c: Word, order: Order, is_after_sunset: Bool)
   year = civil_year(if is_year_first { a } else { c })
   (first, second) = if is_year_first { (b, c) } else { (a, b) }
   pair_order = if is_year_first { Order.month_first } else { order }
-  (day, month) = day_and_month(number(first.text), number(second.text), pair_order)
+  (day, month) = day_and_month(number(first), number(second), pair_order)
 
-  // "The 3rd of the 4th" has its day first, whatever the list's order is.
-  if second.follows_of and day != number(first.text) { fail Problem.unreadable }
-  begins_with_day = pair_order != :month_first and day == number(first.text)
-  if begins_with_day and first.follows_of { fail Problem.unreadable }
+  // "The 4th of the 4th" is the same date whichever number is its day.
+  is_day_first = pair_order != :month_first and day == number(first)
+  if is_day_first or day != month {
+    refusals.refuse_day_after_of(if is_day_first { first } else { second })
+  }
+
   CivilEntry { year, month, day, is_after_sunset }
 }
 
@@ -254,9 +149,10 @@ fn civil_year(word: Word) -> Int {
   year
 }
 
-// No year is negative, and without its sign it would be another year.
 fn year_in_digits(word: Word) -> Int? {
-  if word.gap.ends_with_space_and_dash() { none } else { word.text.to_int() }
+  year = try word.text.to_int()
+  refusals.refuse_minus_sign(word)
+  year
 }
 
-fn number(word: Str) -> Int { word.to_int() else fail Problem.unreadable }
+fn number(word: Word) -> Int { word.text.to_int() else fail Problem.unreadable }

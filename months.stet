@@ -2,7 +2,6 @@
 
 import time
 import ./calendar { Month }
-import ./gap { Gap }
 import ./numerals { geresh, gershayim }
 import ./words as splitting { Word }
 
@@ -59,21 +58,6 @@ pub fn named(words: [Word]) -> AnyMonth? {
 
   // In Hebrew, "in" or "of" is a letter joined to the name.
   spelled(name, last.text) else spelled(try after_any(name, ["ב", "ל"]), last.text)
-}
-
-// True if a word that makes this name Adar II may be something else. We may be Wednesday, Beth a
-// person, and b. "born".
-pub fn has_stray_word(name: [Word], after: Gap) -> Bool {
-  last = name.last() else return false
-  is_beside_adar = last.gap.is_at_most_spaces_and_one_dash()
-  is_in_brackets = last.gap.ends_with(:open_bracket) and after.starts_with(:close_bracket)
-  match last.text {
-    "adar" => name.any(word => word.text == "we") and not last.gap.is_at_most_one_dash()
-    "beth" => not is_beside_adar
-    "b" => after.starts_with(:full_stop) or not (is_beside_adar or is_in_brackets)
-    "adarb" | "adorb" => after.starts_with(:full_stop)
-    else => false
-  }
 }
 
 const alef_bet = "א{gershayim}ב"

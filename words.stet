@@ -47,6 +47,8 @@ pub data Word {
   follows_of: Bool = false,
 }
 
+pub fn Word.is_digits(self) -> Bool { @text.bytes.all(byte => byte.is_digit()) }
+
 // An entry without CSV's quotes around it. It isn't copied, since it may be huge, so each quotation
 // mark of its own is still typed `copies` times.
 data Unquoted { text: Str, copies: Size } where copies >= 1
