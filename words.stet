@@ -1,9 +1,9 @@
 // Splits an entry into words, and evens out the ways in which people and programs type them.
 
-import ./gap { Gap }
+import ./gap { Gap, Sign }
 import ./numerals { geresh, gershayim }
 import ./quoting
-import ./symbols as characters { Kind, kind_of, plain_lower_case }
+import ./symbols { Kind }
 
 must not panic
 
@@ -31,51 +31,81 @@ pub fn split(text: Str) -> List<Word>? {
     found.size <= max_symbols and every each in found { each.text.size <= 4 * max_symbols }
   }
 
-  var words = List<Word>(), word = "", last_kind = Kind.separator(:space), symbols = 0
-  var gap_before = Gap(), gap_after = Gap()
-  gap_after.push(:space)
+  var splitter = Splitter {}, count = 0
+  splitter.add_sign(:space)  // This stands for the entry's start.
   for typed in quoting.unquoted(text) {
     decreases _rest.bytes_left()
-    invariant 0 <= symbols <= max_symbols and word.size <= 4 * symbols
-    invariant words.size + (if word.is_empty() { 0 } else { 1 }) <= symbols
+    invariant 0 <= count <= max_symbols and splitter.is_made_of_at_most(count)
 
-    symbol = plain_lower_case(typed)
-    kind = try kind_of(symbol)
-    if kind is not :separator(_) | :ignored { symbols += 1 }
-    if symbols > max_symbols { return none }
-    match kind {
-      :ignored => {}
-      :single_mark | :double_mark if last_kind == :hebrew => {
-        word.add(if kind == :single_mark { geresh } else { gershayim })
-        gap_after.push(:word_mark)
-      }
-      :single_mark if last_kind == :latin => gap_after.push(:word_mark)  // As in Sh'vat.
-      :single_mark | :double_mark | :separator(_) => {
-        gap_after.push(if kind is :separator(sign) { sign } else { :quote })
-        last_kind = kind
-      }
-      :digit | :latin | :hebrew => {
-        if kind != last_kind {
-          finish(edit word, gap_before, edit words)
-          gap_before = gap_after
-        }
-
-        gap_after = Gap()
-        word.push_char(symbol)
-        last_kind = kind
-      }
-    }
+    symbol = symbols.plain_lower_case(typed)
+    kind = try symbols.kind_of(symbol)
+    if kind is not :separator(_) | :ignored { count += 1 }
+    if count > max_symbols { return none }
+    splitter.add(symbol, kind)
   }
 
-  finish(edit word, gap_before, edit words)
-  words
+  splitter.finish_word()
+  splitter.words
 }
 
-fn finish(edit word: Text, gap: Gap, edit words: List<Word>) {
-  // Two apostrophes often stand in for gershayim.
-  if not word.is_empty() {
-    words.push(Word { gap, text: word.replace(geresh + geresh, gershayim) })
+// Builds an entry's words from its characters.
+type Splitter {
+  words: List<Word> = [],
+  // The latest word, which isn't in `words` yet, and all that has come since its last letter.
+  word: Word = Word { gap: Gap(), text: "" },
+  gap: Gap = Gap(),
+  // The kind of letter that would continue that word, or none if a sign has ended it.
+  open_kind: Kind? = none,
+}
+
+// A symbol begins at most one word, and takes at most four bytes.
+spec fn Splitter.is_made_of_at_most(self, count: Int) -> Bool {
+  @words.size + (if @word.text.is_empty() { 0 } else { 1 }) <= count
+    and @word.text.size <= 4 * count
+    and every word in @words { word.text.size <= 4 * count }
+}
+
+fn Splitter.add(edit self, symbol: Char, kind: Kind) {
+  match kind {
+    :digit | :latin | :hebrew => @add_letter(symbol, kind)
+    :single_mark | :double_mark => @add_mark(kind)
+    :separator(sign) => @add_sign(sign)
+    :ignored => {}
+  }
+}
+
+fn Splitter.add_letter(edit self, letter: Char, kind: Kind) {
+  if @open_kind != kind {
+    @finish_word()
+    @word.gap = @gap
+    @open_kind = kind
   }
 
-  word.clear()
+  @word.text.push_char(letter)
+  @gap = Gap()
+}
+
+// A Hebrew word keeps its marks, and a Latin one goes on past an apostrophe, as in Sh'vat.
+fn Splitter.add_mark(edit self, kind: Kind) {
+  if @open_kind == :hebrew {
+    @word.text.add(if kind == :single_mark { geresh } else { gershayim })
+    @gap.push(:word_mark)
+  } else if @open_kind == :latin and kind == :single_mark {
+    @gap.push(:word_mark)
+  } else {
+    @add_sign(:quote)
+  }
+}
+
+fn Splitter.add_sign(edit self, sign: Sign) {
+  @gap.push(sign)
+  @open_kind = none
+}
+
+fn Splitter.finish_word(edit self) {
+  if @word.text.is_empty() { return }
+
+  // Two apostrophes often stand in for gershayim.
+  @words.push(Word { gap: @word.gap, text: @word.text.replace(geresh + geresh, gershayim) })
+  @word.text.clear()
 }
