@@ -201,16 +201,6 @@ pub fn HebrewDate.from_civil(civil: time.Date, is_after_sunset: Bool) -> HebrewD
   HebrewDate.from_day_number(civil.day_number() + if is_after_sunset { 1 } else { 0 })
 }
 
-pub proof fn each_day_has_one_date(a: HebrewDate, b: HebrewDate) {
-  claim if a.day_number() == b.day_number() { a == b }
-
-  // Dates in different years can't share a day, and nor can dates in different months of one year.
-  is_within_its_year(a)
-  is_within_its_year(b)
-  months_do_not_overlap(a.year, a.month, b.month)
-  months_do_not_overlap(a.year, b.month, a.month)
-}
-
 pub spec fn HebrewDate.is_before(self, other: HebrewDate) -> Bool {
   @year < other.year
     or (@year == other.year and Int(@month) < Int(other.month))

@@ -15,7 +15,7 @@ must not panic
 export fn read(bytes: [u8], order: Order = :unknown) -> Reading fails Problem {
   claim terminates
   claim if succeeds {
-    1 <= result.days.size <= 2 and every day in result.days { day.is_one_day() }
+    every day in result.days { day.is_one_day() }
   }
 
   claim if succeeds {

@@ -26,7 +26,9 @@ proof fn is_found_by_its_number(date: HebrewDate, number: Int) {
   prove HebrewDate.from_day_number(number) is not none
 
   if HebrewDate.from_day_number(number) is some(found) {
-    calendar.each_day_has_one_date(date, found)
+    // Neither date is before the other, so they're the same.
+    calendar.numbers_keep_order(date, found)
+    calendar.numbers_keep_order(found, date)
   }
 }
 
