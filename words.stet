@@ -39,7 +39,8 @@ pub fn split(text: Str) -> List<Word>? {
 
     symbol = symbols.plain_lower_case(typed)
     kind = try symbols.kind_of(symbol)
-    if kind is not :separator(_) | :ignored { count += 1 }
+    if kind == :ignored { continue }  // Leaving here keeps a long run of these quick.
+    if kind is not :separator(_) { count += 1 }
     if count > max_symbols { return none }
     splitter.add(symbol, kind)
   }
