@@ -1,12 +1,10 @@
 import ./hebdate { anniversaries, civil_span, year_span }
-import ./helpers { typeset }
-import ./span { SpanEnd }
+import ./helpers { end_on, typeset }
 
-fn between(from: Str, to: Str) -> Span { civil_span(end_on(from), end_on(to)) }
+fn between(from: Str, to: Str) -> Span { civil_span(end_on(date_in(from)), end_on(date_in(to))) }
 
-fn end_on(text: Str) -> SpanEnd {
-  date = time.Date.parse(text) else panic("the test's dates are real")
-  SpanEnd { year: date.year, month: date.month, day: date.day }
+fn date_in(text: Str) -> time.Date {
+  time.Date.parse(text) else panic("the test's dates are real")
 }
 
 fn summary(day: Anniversary) -> Text {
@@ -99,7 +97,7 @@ test "30 Adar I gives three days in a one-Adar year" {
     == ["30 Adar I 5787 = 2027-03-09, after 3, 1 of 1, only_day"]
 }
 
-test "an entry is refused as it's always been, whatever the span" {
+test "an entry that read refuses is refused for the same reason, whatever the span" {
   span = each(year_span(4000), year_span(5787), between("2027-03-01", "2027-03-31"))
   expect rows("30 Kislev 5784", span) fails :no_such_day
   expect rows("14 Adar II 5785", span) fails :not_leap_year

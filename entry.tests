@@ -1,8 +1,4 @@
-fn hebrew(day: Int, month: Month, year: Int) -> Entry { :hebrew(HebrewEntry { year, month, day }) }
-
-fn civil(day: Int, month: Int, year: Int, is_after_sunset: Bool = false) -> Entry {
-  :civil(CivilEntry { year, month, day, is_after_sunset })
-}
+import ./parser_helpers { civil, hebrew }
 
 test "Hebrew dates are found in either script, and in a mix of them" {
   text = each(

@@ -5,55 +5,16 @@ import ./calendar { Day, Month, Year }
 import ./entry { CivilEntry, Entry, HebrewEntry, Order }
 import ./hebdate
 import ./numerals { geresh, gershayim }
+import ./parser_helpers {
+  bare, days, expect_found, found_in, hebrew, marks_after, marks_before, years,
+}
 import ./spellings
-
-// Each day, in digits and in letters.
-fn days(day: Day) -> List<Text> {
-  suffix = match day {
-    1 | 21 => "st"
-    2 | 22 => "nd"
-    3 | 23 => "rd"
-    else => "th"
-  }
-
-  ["{day}", day.zero_pad(2), "the {day}{suffix} of", numerals.write(day), bare(numerals.write(day))]
-}
-
-fn bare(numeral: Str) -> Text { numeral.replace(geresh, "").replace(gershayim, "") }
-
-// Each way to write the year, with the number that it stands for.
-fn years(year: Year) -> List<(Text, Int)> {
-  thousands = numerals.write(year / 1000)
-  if year % 1000 == 0 { return [("{year}", year), ("{thousands} אלפים", year)] }
-
-  rest = numerals.write(year % 1000)
-  var forms: List<(Text, Int)> = [("{year}", year), (thousands + rest, year)]
-  if year / 1000 == 5 { forms.push(("{thousands} {rest}", year)) }
-  forms.push(("שנת {thousands} אלפים {rest}", year))
-  if 5100 <= year <= 5999 {
-    forms.push(("ה{bare(rest)}", year))
-    for short in ["{year % 1000}", rest, bare(rest), "{rest} לפ{gershayim}ק"] {
-      forms.push((short, year % 1000))
-    }
-  }
-
-  forms
-}
-
-fn found_in(text: Str, order: Order = :unknown) -> Entry? {
-  entry.parse(text, order) catch _ { none }
-}
-
-// With none, this expects the text to be refused.
-fn expect_found(text: Str, wanted: Entry?, order: Order = :unknown) {
-  expect (text, found_in(text, order)) == (text, wanted)
-}
 
 test "every day is found beside every spelling of every Hebrew month" {
   for month in Month.all {
     for name in spellings.of_hebrew(month) {
       for day in 1..=30 {
-        wanted = Entry.hebrew(HebrewEntry { year: 5784, month, day })
+        wanted = hebrew(day, month, 5784)
         for written in days(day) { expect_found("{written} {name} 5784", wanted) }
         expect_found("{name} {day}, 5784", wanted)
       }
@@ -66,7 +27,7 @@ test "every year is found in each of its forms, after each Adar" {
   (name, month) = each(("אדר", Month.adar), ("אדר א'", Month.adar_1), ("Adar 2", Month.adar_2))
   for year in calendar.first_year..=calendar.last_year {
     for (written, number) in years(year) {
-      expect_found("ב' {name} {written}", :hebrew(HebrewEntry { year: number, month, day: 2 }))
+      expect_found("ב' {name} {written}", hebrew(2, month, number))
     }
   }
 }
@@ -78,12 +39,6 @@ test "every year outside the 5000s is refused with a space after its thousands" 
     expect entry.parse(text) fails :unreadable
   }
 }
-
-const marks_before = ["before sunset", "Before Sundown", "לפני השקיעה", "לפני שקיעה"]
-
-const marks_after = [
-  "after sunset", "AFTER SUNDOWN", "after the sunset", "אחרי השקיעה", "אחר השקיעה", "לאחר שקיעה",
-]
 
 // Tries a date alone, and with each mark at each end.
 fn expect_civil(text: Str, date: CivilEntry, order: Order) {
@@ -204,7 +159,7 @@ test "a weekday that's set apart never changes the date, wherever it stands" {
 }
 
 // Every way to put one or two of the pieces between two words.
-fn gaps(pieces: [Str]) -> List<Text> {
+fn one_or_two_of(pieces: [Str]) -> List<Text> {
   pieces.map(piece => "{piece}") + pieces.flat_map(a => pieces.map(b => "{a}{b}"))
 }
 
@@ -213,7 +168,18 @@ test "a weekday before the year never changes it, whatever comes between them" {
   wanted = hebdate.read("16 Nisan {year}").days
   for weekday in 1..=7 {
     for letter in [numerals.write(weekday), bare(numerals.write(weekday))] {
-      for gap in gaps([" ", "\u{00a0}", "-", "\u{05be}", "/", ",", ".", ")", " the ", " שנת "]) {
+      for gap in one_or_two_of([
+        " ",
+        "\u{00a0}",
+        "-",
+        "\u{05be}",
+        "/",
+        ",",
+        ".",
+        ")",
+        " the ",
+        " שנת ",
+      ]) {
         for (written, _) in years(year) {
           text = "16 Nisan {letter}{gap}{written}"
           found = hebdate.read(text) catch _ { continue }
@@ -228,7 +194,7 @@ test "a small word that's joined to the year or the day never changes the month"
   small_word = each("ב", "ל", "מ", "ש", "ו", "in", "on", "of")
   hyphen = each("", "-", "\u{05be}")
   for month in Month.all {
-    wanted = Entry.hebrew(HebrewEntry { year: 5784, month, day: 14 })
+    wanted = hebrew(14, month, 5784)
     for name in spellings.of_hebrew(month) {
       for text in ["14 {name} {small_word}{hyphen}5784", "{name} {small_word}{hyphen}14, 5784"] {
         found = entry.parse(text) catch _ { continue }
@@ -264,7 +230,7 @@ test "a dash is refused just where it's a year's minus sign, and otherwise chang
   pieces = [" ", "\t", dash, "/", ",", "(", `"`, direction_mark]
   for at, place in marked.bytes {
     if place is not '*' | '|' { continue }
-    for gap in gaps(pieces) + gaps(pieces).map(start => start + dash) {
+    for gap in one_or_two_of(pieces) + one_or_two_of(pieces).map(start => start + dash) {
       if not gap.contains(dash) and not gap.contains("/") { continue }
       before = spaced(marked[..at]) + gap
       text = before + spaced(marked[at + 1..])
@@ -312,9 +278,9 @@ test "an ordinal's ending is dropped after one or two digits, and is unreadable 
 }
 
 // What may be typed between two words: nothing, or up to two of these, or a dash among spaces.
-fn any_gaps() -> List<Text> {
+fn gaps_of_every_kind() -> List<Text> {
   pieces = [" ", "\u{00a0}", "-", "\u{05be}", "/", ",", ".", "(", ")", `"`, direction_mark, " the "]
-  gaps(pieces) + ["", " - ", "  \u{2013}\t", "- -", " (", ", (", "' ", "'-", "')"]
+  one_or_two_of(pieces) + ["", " - ", "  \u{2013}\t", "- -", " (", ", (", "' ", "'-", "')"]
 }
 
 // The gap as a person sees it.
@@ -326,12 +292,12 @@ fn as_seen(gap: Str) -> Text {
 
 // The entry has this date if the condition holds, and is refused otherwise.
 fn date_if(is_read: Bool, day: Int, month: Month, year: Int) -> Entry? {
-  if is_read { Entry.hebrew(HebrewEntry { year, month, day }) } else { none }
+  if is_read { hebrew(day, month, year) } else { none }
 }
 
 test "a word before Adar says which it is across any gap, but We has to be joined to it" {
   word = each("We", "WE", "we", "Ve", "V", "Second")
-  for gap in any_gaps() {
+  for gap in gaps_of_every_kind() {
     is_joined = as_seen(gap) is "" | "-"
     wanted = date_if(word.lower_ascii() != "we" or is_joined, 12, :adar_2, 5784)
     name = "{word}{gap}Adar"
@@ -345,7 +311,7 @@ test "B or Beth says which Adar it is just when it's beside it, or is (B), and n
   (adar, word) =
     each(("Adar", "B"), ("Ador", "b"), ("אדר", "B"), ("Adar", "Beth"), (`אד"ר`, "beth"))
   is_letter = word.size == 1
-  for before in any_gaps() {
+  for before in gaps_of_every_kind() {
     is_beside = as_seen(before).replace(" ", "") is "" | "-"
     for after in ["", " ", ", ", "-", ".", ". ", "\u{200e}.", ")", ") ", ").", " )", ".)", "')"] {
       is_in_brackets = as_seen(before).ends_with("(") and after.starts_with(")")
@@ -369,8 +335,8 @@ test "any other word after Adar says which it is across any gap" {
     for name in spellings.of_hebrew(month) {
       word = name.strip_prefix("Adar ") else continue
       if word is "B" | "Beth" { continue }
-      for gap in any_gaps() {
-        expect_found("14 Adar{gap}{word}. 5784", date_if(true, 14, month, 5784))
+      for gap in gaps_of_every_kind() {
+        expect_found("14 Adar{gap}{word}. 5784", hebrew(14, month, 5784))
       }
     }
   }
@@ -383,7 +349,7 @@ test "a ב after Adar is the second Adar just where it can't mean in" {
   (start, end, year) =
     each(("14 אדר", "5784", 5784), ("14 Adar", "תשפד", 784), (`אד"ר`, "14, 5784", 5784))
   mark = each("", "'")
-  for before in any_gaps() {
+  for before in gaps_of_every_kind() {
     if not parts_hebrew_words(before) { continue }
     for after in [
       "",
@@ -413,7 +379,7 @@ test "a ב after Adar is the second Adar just where it can't mean in" {
 
 test "a day is read across any gap, except a bare ב with a dash straight after it" {
   (name, month) = each(("ניסן", Month.nisan), ("באדר", Month.adar), ("Adar II", Month.adar_2))
-  for gap in any_gaps() {
+  for gap in gaps_of_every_kind() {
     if not parts_hebrew_words(gap) { continue }
     for day in 1..=30 {
       for written in days(day) {
@@ -431,10 +397,10 @@ test "after a day that may be a weekday, in has to be joined to the month" {
     for written in days(day) {
       // Some days are refused however it's joined, as כ ב is, which may be the twenty-second.
       joined = found_in("{written} {small_word}-{name} 5784")
-      if written.contains(geresh) { expect joined == date_if(true, day, month, 5784) }
+      if written.contains(geresh) { expect joined == hebrew(day, month, 5784) }
 
       may_be_weekday = ["א", "ב", "ג", "ד", "ה", "ו", "ז"].has(bare(written))
-      for gap in any_gaps() {
+      for gap in gaps_of_every_kind() {
         if gap.starts_with("'") or as_seen(gap).starts_with(`"`) { continue }  // That's a mark.
         is_apart = may_be_weekday and as_seen(gap) is not "" | "-"
         if as_seen(gap) == "" and joined is none { continue }

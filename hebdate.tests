@@ -1,12 +1,6 @@
 import time
-import ./helpers { in_csv_quotes, typeset }
-
-// Each day that an entry may mean, in both calendars.
-fn in_english(text: Str) -> Text {
-  read(text).days
-    .map(day => "{day.hebrew_wording.english} = {day.civil_wording.english}")
-    .join(" or ")
-}
+import ./helpers { in_csv_quotes, in_english, typeset }
+import ./parser_helpers { jumbled_entries }
 
 test "an entry comes back in both calendars and both languages" {
   result = read(`ט"ו ניסן תשפ"ז`)
@@ -161,38 +155,12 @@ test "a date in numbers isn't swapped to make it fit, or taken for a Hebrew one"
   expect read("15/7/5787") fails :out_of_range
 }
 
-// Random text is nearly always refused at its first word, so these entries are built of real parts.
-const days = ["1", "2nd", "15", "30", "31", "א'", "ב'", `ט"ו`, "ל", "Adar", "after sunset 9", ""]
-
-const month_names = [
-  "Adar", "Adar 1", "אדר ב'", "Kislev", "Mar", "Mar Cheshvan", "Feb", "2", "13", "",
-]
-
-const years = [
-  "5784",
-  "785",
-  "2024",
-  "85",
-  `תשפ"ד`,
-  `ה' תשפ"ה`,
-  "ו' אלפים",
-  "1900 after sunset",
-  "ה'",
-  "",
-]
-
 test "whatever a jumbled entry is read as, its wording reads back" {
   var accepted = 0
-  for day in days {
-    for month in month_names {
-      for year in years {
-        for text in ["{day} {month} {year}", "{month} {day} {year}", "{year} {month} {day}"] {
-          result = read(text) catch _ { continue }
-          for found in result.days { expect_wording_reads_back(found) }
-          accepted += 1
-        }
-      }
-    }
+  for text in jumbled_entries() {
+    result = read(text) catch _ { continue }
+    for found in result.days { expect_wording_reads_back(found) }
+    accepted += 1
   }
 
   expect accepted == 251  // These were checked by eye, so look at any that a change adds or drops.
@@ -332,15 +300,7 @@ fn expect_quotes_change_nothing(text: Str) {
 }
 
 test "CSV's quotes never change a jumbled entry's answer" {
-  for day in days {
-    for month in month_names {
-      for year in years {
-        for text in ["{day} {month} {year}", "{month} {day} {year}", "{year} {month} {day}"] {
-          expect_quotes_change_nothing(text)
-        }
-      }
-    }
-  }
+  for text in jumbled_entries() { expect_quotes_change_nothing(text) }
 }
 
 test "CSV's quotes never change the answer, wherever the entry has marks of its own" {

@@ -5,8 +5,9 @@ import ./anniversary { Anniversary }
 import ./calendar { HebrewDate, Month, Year }
 import ./candidates { Choice }
 import ./hebdate { anniversaries, civil_span, read, year_span }
+import ./helpers { end_on }
 import ./months
-import ./span { Span, SpanEnd }
+import ./span { Span }
 
 fn days_of(year: Year) -> List<HebrewDate> {
   Month.all.flat_map(month => {
@@ -100,11 +101,6 @@ test "any date agrees with the model in any year" (original: HebrewDate, year: Y
   expect rows(text, year) == model(text, days_of(year))
 }
 
-fn end_on(number: Int) -> SpanEnd {
-  date = time.Date.from_day_number(number)
-  SpanEnd { year: date.year, month: date.month, day: date.day }
-}
-
 test "spans that follow one another give just the days that asking year by year gives" {
   text = each(
     "1 Tishrei 5785",
@@ -125,7 +121,9 @@ test "spans that follow one another give just the days that asking year by year 
   }
 
   while from <= end {
-    span = civil_span(end_on(from), end_on(min(from + step - 1, end)))
+    first = time.Date.from_day_number(from)
+    last = time.Date.from_day_number(min(from + step - 1, end))
+    span = civil_span(end_on(first), end_on(last))
     by_span.append(anniversaries(text, :unknown, span))
     from += step
   }
