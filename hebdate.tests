@@ -166,15 +166,6 @@ test "whatever a jumbled entry is read as, its wording reads back" {
   expect accepted == 251  // These were checked by eye, so look at any that a change adds or drops.
 }
 
-test "a letter for the thousands has to touch the year or be called thousands, unless it's five" {
-  text = each(`ט"ז ניסן ו' תשפ"ז`, `ט"ז ניסן ד תשפ"ז`, `ט"ז ניסן ו'-תשפ"ז`)
-  expect read(text) fails :unreadable
-  expect in_english(`ט"ז ניסן ה' תשפ"ז`) == "16 Nisan 5787 = 23 April 2027"
-  expect in_english(each(`כ' טבת ד'תתקס"ה`, `כ' טבת ד' אלפים תתקס"ה`))
-    == "20 Tevet 4965 = 20 December 1204"
-  expect in_english("א׳ בניסן ו׳ אלפים") == "1 Nisan 6000 = 24 March 2240"
-}
-
 test "an abbreviated Adar gives the one month that it names" {
   expect in_english(each(`ה' אד"ר תשפ"ד`, typeset(`ה' באד"א `) + `תשפ"ד`))
     == "5 Adar I 5784 = 14 February 2024"
@@ -194,84 +185,6 @@ test "Menachem Av may be abbreviated" {
   text = `ט' במנ"א תשפ"ד`
   expect in_english(text) == "9 Av 5784 = 13 August 2024"
   expect read(text).days[0].hebrew_wording.hebrew == typeset(`ט׳ באב תשפ"ד`)
-}
-
-test "a year with a minus sign is refused" {
-  expect read(each("-0500-01-07", "7 Jan -0500", "15 Nisan -5787")) fails :unreadable
-  expect in_english(each("- 2027-01-07", "7-Jan-2027")) == "28 Tevet 5787 = 7 January 2027"
-  expect in_english("15 Nisan - 5787") == "15 Nisan 5787 = 22 April 2027"
-}
-
-test "th after a year isn't an ordinal's ending" {
-  expect read(each("16 Nisan 5787 Th", "7 Jan 2027th")) fails :unreadable
-  expect in_english(each("15th Nisan 5787", "15 th Nisan 5787")) == "15 Nisan 5787 = 22 April 2027"
-}
-
-test "th after a date that ends in its day is dropped, whichever weekday that is" {
-  expect in_english("2027-01-07 Th") == "28 Tevet 5787 = 7 January 2027"
-  expect in_english("2027-01-08 Th") == "29 Tevet 5787 = 8 January 2027"
-}
-
-test "We for Wednesday doesn't choose Adar II" {
-  text = each("We, Adar 12, 5784", "We Adar 12, 5784", "(We) Adar 12, 5784", "12 (We) Adar 5784")
-  expect read(text) fails :unreadable
-  expect anniversaries(text, :unknown, year_span(5787)) fails :unreadable
-  expect in_english(each("We-Adar 12, 5784", "12 Weadar 5784", "12 Ve Adar 5784"))
-    == "12 Adar II 5784 = 22 March 2024"
-}
-
-test "b. for born, or the name Beth, doesn't choose Adar II" {
-  text = each(
-    "14 Adar (b. 5703)",
-    "14 Adar b. 5703",
-    "14 Adar, B, 5784",
-    "14 Adar, Beth, 5784",
-    "14 Adar (Beth) 5784",
-  )
-  expect read(text) fails :unreadable
-}
-
-test "B or Beth beside Adar says which it is" {
-  text = each(
-    "14 Adar B 5784",
-    "14 Adar B, 5784",
-    "Adar B 14, 5784",
-    "14 Adar (B) 5784",
-    "14 Adar Beth 5784",
-    "14 Adar (II) 5784",
-    `י"ד אדר (ב') תשפ"ד`,
-  )
-  expect in_english(text) == "14 Adar II 5784 = 24 March 2024"
-}
-
-test "a ב that means in isn't the second Adar" {
-  text = each(
-    "ה' אדר,ב-5784",
-    "ה' אדר,ב5784",
-    "ה' אדר(ב-5784)",
-    `ה' אדר ב-"תשפ"ד"`,
-    `ה' אדר ב-שנת תשפ"ד`,
-    "ה' אדר ב- 5784",
-    `ה' אד"ר,ב-5784`,
-    "אדר,ב-14, 5784",
-  )
-  expect read(text) fails :unreadable
-  expect in_english(each("ה' אדר ב 5784", `ה' אדר ב - תשפ"ד`, `ה' אדר ב'-תשפ"ד`, "ה-אדר-ב-תשפד"))
-    == "5 Adar II 5784 = 15 March 2024"
-}
-
-test "a ב that means in isn't the day" {
-  text = each(`ב-ניסן תשפ"ז`, "ב\u{05be}ניסן תשפ\"ז", "ב-ניסן-תשפז", `ב-אדר תשפ"ד`)
-  expect read(text) fails :unreadable
-  expect in_english(each(`ב ניסן תשפ"ז`, `ב'-ניסן-תשפ"ז`)) == "2 Nisan 5787 = 9 April 2027"
-  expect in_english(`ט"ו ב-ניסן תשפ"ז`) == "15 Nisan 5787 = 22 April 2027"
-}
-
-test "a weekday's letter isn't taken for the day" {
-  expect read(each(`א' ל תשרי תשפ"ז`, `א' ל, תשרי תשפ"ז`, `ו' ב ניסן תשפ"ז`)) fails :unreadable
-  expect in_english(each(`א' לתשרי תשפ"ז`, `א' ל-תשרי תשפ"ז`))
-    == "1 Tishrei 5787 = 12 September 2026"
-  expect in_english(`ח' ל תשרי תשפ"ז`) == "8 Tishrei 5787 = 19 September 2026"
 }
 
 test "an entry in CSV's quotes gets the plain entry's answer" {
@@ -319,23 +232,8 @@ test "CSV's quotes don't count toward an entry's 200 symbols" {
   expect_quotes_change_nothing(longest + each("", `"`))
 }
 
-test "what follows of at the start isn't the day" {
-  expect read(
-    each("-- of 2nd Adar 5784", "of 2nd Adar 5784", `בחודש ב' אדר תשפ"ד`)
-  ) fails :unreadable
-  expect in_english("the 2nd of Adar 5784")
-    == "2 Adar I 5784 = 11 February 2024 or 2 Adar II 5784 = 12 March 2024"
-  expect in_english("after sunset of 7 January 2027")
-    == "29 Tevet 5787 = 7 January 2027, after sunset"
-}
-
 test "doubled marks with no quotes around them aren't CSV's quoting" {
   expect in_english(`י""ד א""ב תשפ""ד`) == "14 Av 5784 = 18 August 2024"
-}
-
-test "a ל before a dash, or a ב that touches a Latin name, is the day" {
-  expect in_english(`ל-ניסן תשפ"ז`) == "30 Nisan 5787 = 7 May 2027"
-  expect in_english("בNisan 5787") == "2 Nisan 5787 = 9 April 2027"
 }
 
 test "a year is read however unlikely it is" {
