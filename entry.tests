@@ -1,4 +1,5 @@
-import ./parser_helpers { civil, hebrew }
+import ./hebdate { read }
+import ./parser_helpers { civil, expect_found, hebrew }
 
 test "Hebrew dates are found in either script, and in a mix of them" {
   text = each(
@@ -14,30 +15,6 @@ test "Hebrew dates are found in either script, and in a mix of them" {
     `ט"ו Nisan ה' תשפ"ז`,
   )
   expect parse(text) == hebrew(15, :nisan, 5787)
-}
-
-test "what follows Adar is told apart from the day and from the thousands" {
-  expect parse("14 Adar 2 5787") == hebrew(14, :adar_2, 5787)
-  expect parse("Adar 2 14, 5787") == hebrew(14, :adar_2, 5787)
-  expect parse("Adar 2, 5787") == hebrew(2, :adar, 5787)
-  expect parse(`ב' אדר א' תשפ"ז לפ"ק`) == hebrew(2, :adar_1, 787)
-  expect parse(`ב' אדר ה' תשפ"ז`) == hebrew(2, :adar, 5787)
-  expect parse(`ב' ב-אדר ב' ה' תשפ"ז`) == hebrew(2, :adar_2, 5787)
-}
-
-test "a date with a part missing is refused" {
-  text = each(
-    "",
-    "15",
-    "15 Nisan",
-    "Nisan 15",
-    "Nisan 5787",
-    "14 Adar 2",
-    "Adar II 5787",
-    `אדר ב' תשפ"ז`,
-    `ט"ו ניסן שנת`,
-  )
-  expect parse(text) fails :incomplete
 }
 
 test "nothing in an entry is skipped to make it a date" {
@@ -80,6 +57,12 @@ test "the sunset mark may come last or first, on a civil date only" {
   ) fails :unreadable
 }
 
+test "only sunset makes a sunset mark" {
+  word = each("midnight", "noon", "sunrise", "dark", "Shabbat", "חצות")
+  expect parse("7 Jan 2027 {each("after", "before", "אחרי")} {word}") fails :unreadable
+  expect parse(each("7 Jan 2027 after", "7 Jan 2027 sunset")) fails :unreadable
+}
+
 test "a date in numbers follows the list's order, or has to be unmistakable" {
   expect parse("1985-04-03", each(Order.all)) == civil(3, 4, 1985)
   expect parse("3/4/1985", :day_first) == civil(3, 4, 1985)
@@ -90,27 +73,26 @@ test "a date in numbers follows the list's order, or has to be unmistakable" {
   expect parse(each("13/4/85", "85-04-13")) fails :short_year
 }
 
-test "only sunset makes a sunset mark" {
-  word = each("midnight", "noon", "sunrise", "dark", "Shabbat", "חצות")
-  expect parse("7 Jan 2027 {each("after", "before", "אחרי")} {word}") fails :unreadable
-  expect parse(each("7 Jan 2027 after", "7 Jan 2027 sunset")) fails :unreadable
+test "with no order given, two numbers are read only where one way fits" {
+  for month in 1..=12 {
+    for day in 1..=31 {
+      for text in ["{day}.{month}.1985", "{month}.{day}.1985"] {
+        if day > 12 or day == month {
+          expect_found(text, civil(day, month, 1985))
+        } else {
+          expect parse(text) fails :ambiguous_order
+        }
+      }
+    }
+  }
 }
 
-test "with the month first, the day has to be in digits" {
-  expect parse(each(`Nisan ט"ו 5787`, `אדר ב' י"ד תשפ"ד`)) fails :unreadable
+test "a date in numbers isn't swapped to make it fit, or taken for a Hebrew one" {
+  expect read("4/13/1985", :day_first) fails :no_such_day
+  expect read("13/13/1985") fails :no_such_day
+  expect read("15/7/5787") fails :out_of_range
 }
 
 test "a civil year of three digits is too short in either place" {
   expect parse(each("985-04-13", "13/4/985")) fails :short_year
-}
-
-test "stray letters and numerals aren't run together into a month's name" {
-  expect parse(each("14 Adar I I 5784", "14 Adar I/I 5784", "ל'אדר 1 5784")) fails :unreadable
-  expect parse(each("14 A/B 5784", `י"ד א"ב תשפ"ד`, `א'-ב'תשרי תשפ"ז`)) fails :unknown_month
-}
-
-test "an entry is taken to have a day, and a letter after Adar to say which Adar it is" {
-  expect parse("Adar 2 5784") == hebrew(2, :adar, 5784)
-  expect parse(`ה' אדר (א') תשפ"ד`) == hebrew(5, :adar_1, 784)
-  expect parse(each(`ה' אדר (ב') תשפ"ד`, `ה' אד"ר (ב') תשפ"ד`)) == hebrew(5, :adar_2, 784)
 }

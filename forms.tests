@@ -55,17 +55,3 @@ test "a civil date keeps its sunset mark in every form" (
   expect_civil("{day}/{month}/{yyyy}", date, :day_first)
   expect_civil("{month}/{day}/{yyyy}", date, :month_first)
 }
-
-test "with no order given, two numbers are read only where one way fits" {
-  for month in 1..=12 {
-    for day in 1..=31 {
-      for text in ["{day}.{month}.1985", "{month}.{day}.1985"] {
-        if day > 12 or day == month {
-          expect_found(text, :civil(CivilEntry { year: 1985, month, day, is_after_sunset: false }))
-        } else {
-          expect entry.parse(text) fails :ambiguous_order
-        }
-      }
-    }
-  }
-}

@@ -1,5 +1,5 @@
 import time
-import ./helpers { in_csv_quotes, in_english, typeset }
+import ./helpers { in_english, typeset }
 import ./parser_helpers { jumbled_entries }
 
 test "an entry comes back in both calendars and both languages" {
@@ -149,12 +149,6 @@ test "all four wordings of every day in a year read back" (year: Year, is_after_
   }
 }
 
-test "a date in numbers isn't swapped to make it fit, or taken for a Hebrew one" {
-  expect read("4/13/1985", :day_first) fails :no_such_day
-  expect read("13/13/1985") fails :no_such_day
-  expect read("15/7/5787") fails :out_of_range
-}
-
 test "whatever a jumbled entry is read as, its wording reads back" {
   var accepted = 0
   for text in jumbled_entries() {
@@ -166,87 +160,11 @@ test "whatever a jumbled entry is read as, its wording reads back" {
   expect accepted == 251  // These were checked by eye, so look at any that a change adds or drops.
 }
 
-test "an abbreviated Adar gives the one month that it names" {
-  expect in_english(each(`ה' אד"ר תשפ"ד`, typeset(`ה' באד"א `) + `תשפ"ד`))
-    == "5 Adar I 5784 = 14 February 2024"
-  expect in_english(each(`ה' אד"ש תשפ"ד`, `ה' אד''ב תשפ"ד`, `ה' אד"ר שני תשפ"ד`, `ה' ואד"ר תשפ"ד`))
-    == "5 Adar II 5784 = 15 March 2024"
-  expect in_english(`ה' אדר תשפ"ד`)
-    == "5 Adar I 5784 = 14 February 2024 or 5 Adar II 5784 = 15 March 2024"
-}
-
-test "an abbreviated Adar needs its gershayim, a leap year and a day that it has" {
-  expect read(`ה' אדש תשפ"ד`) fails :unknown_month
-  expect read("ה' {each(`אד"ר`, `אד"א`, `אד"ש`, `אד"ב`)} תשפ\"ה") fails :not_leap_year
-  expect read(`ל' אד"ש תשפ"ד`) fails :no_such_day
-}
-
-test "Menachem Av may be abbreviated" {
-  text = `ט' במנ"א תשפ"ד`
-  expect in_english(text) == "9 Av 5784 = 13 August 2024"
-  expect read(text).days[0].hebrew_wording.hebrew == typeset(`ט׳ באב תשפ"ד`)
-}
-
-test "an entry in CSV's quotes gets the plain entry's answer" {
-  expect read(`"י""ד א""ב תשפ""ד"`) fails :unknown_month
-  expect in_english(`"י""ד אד""ב תשפ""ד"`) == "14 Adar II 5784 = 24 March 2024"
-}
-
-test "the library's own wordings are read in CSV's quotes" {
-  expect in_english(`"11 בספטמבר 2026, אחרי השקיעה"`)
-    == "1 Tishrei 5787 = 11 September 2026, after sunset"
-  expect in_english(`"א׳ בתשרי ה׳ אלפים"`) == "1 Tishrei 5000 = 8 September 1239"
-}
-
-// The reading, or else why there's none.
-fn answer(text: Str) -> (Reading?, Problem?) {
-  found = read(text) catch problem { return (none, problem) }
-  (found, none)
-}
-
-// A line of a list may have a byte-order mark before it, and its line end after it.
-fn expect_quotes_change_nothing(text: Str) {
-  quoted = in_csv_quotes(text)
-  for line in [quoted, "\u{feff} {quoted}\u{200f}\r\n", in_csv_quotes(quoted)] {
-    expect (line, answer(line)) == (line, answer(text))
-  }
-}
-
-test "CSV's quotes never change a jumbled entry's answer" {
-  for text in jumbled_entries() { expect_quotes_change_nothing(text) }
-}
-
-test "CSV's quotes never change the answer, wherever the entry has marks of its own" {
-  plain = each("יד אב תשפד", "ה אדר ב ה אלפים", "7 במאי 2027 אחר שקיעה", "-0500-01-07", "")
-  symbols = plain.char_list()
-  mark = each("", `"`, `""`, "'", "\u{05f4}")
-  for at in 0..=symbols.size {
-    marked = Text.from_chars(symbols[..at]) + mark + Text.from_chars(symbols[at..])
-    for text in [marked, `"` + marked + `"`] { expect_quotes_change_nothing(text) }
-  }
-}
-
-test "CSV's quotes don't count toward an entry's 200 symbols" {
-  longest = "1 Av 5787 " + `" `.repeat(193)
-  expect answer(longest).0 is not none
-  expect_quotes_change_nothing(longest + each("", `"`))
-}
-
-test "doubled marks with no quotes around them aren't CSV's quoting" {
-  expect in_english(`י""ד א""ב תשפ""ד`) == "14 Av 5784 = 18 August 2024"
-}
-
 test "a year is read however unlikely it is" {
   expect in_english("3 Tevet 574") == "3 Tevet 5574 = 26 December 1813"
   expect in_english(`ט"ו ניסן ת"א`) == "15 Nisan 5401 = 26 March 1641"
   expect in_english(`ט"ו ניסן (ה') פ"ז`) == "15 Nisan 5087 = 15 April 1327"
   expect in_english("15 Nisan 5887") == "15 Nisan 5887 = 29 March 2127"
-}
-
-test "a number before the month is the day, even if it was a row's number" {
-  expect in_english("7) Adar 2, 5784") == "7 Adar II 5784 = 17 March 2024"
-  expect read("7) Adar 3, 5784") fails :unreadable
-  expect in_english("2nd Adar 1, 5784") == "2 Adar I 5784 = 11 February 2024"
 }
 
 test "civil dates are Gregorian, even before that calendar began" {

@@ -1,3 +1,6 @@
+import ./entry { parse }
+import ./hebdate { read }
+import ./helpers { typeset }
 import ./spellings
 
 fn month_in(text: Str) -> AnyMonth? { named(try splitting.split(text)) }
@@ -127,4 +130,31 @@ test "gershayim in the word Adar don't overrule the rest of the name" {
       expect (name, month_in(name.replace("אדר", `אד"ר`))) == (name, :hebrew(month))
     }
   }
+}
+
+test "stray letters and numerals aren't run together into a month's name" {
+  expect parse(each("14 Adar I I 5784", "14 Adar I/I 5784", "ל'אדר 1 5784")) fails :unreadable
+  expect parse(each("14 A/B 5784", `י"ד א"ב תשפ"ד`, `א'-ב'תשרי תשפ"ז`)) fails :unknown_month
+}
+
+test "an abbreviated Adar gives the one month that it names" {
+  expect helpers.in_english(each(`ה' אד"ר תשפ"ד`, typeset(`ה' באד"א `) + `תשפ"ד`))
+    == "5 Adar I 5784 = 14 February 2024"
+  expect helpers.in_english(
+    each(`ה' אד"ש תשפ"ד`, `ה' אד''ב תשפ"ד`, `ה' אד"ר שני תשפ"ד`, `ה' ואד"ר תשפ"ד`)
+  ) == "5 Adar II 5784 = 15 March 2024"
+  expect helpers.in_english(`ה' אדר תשפ"ד`)
+    == "5 Adar I 5784 = 14 February 2024 or 5 Adar II 5784 = 15 March 2024"
+}
+
+test "an abbreviated Adar needs its gershayim, a leap year and a day that it has" {
+  expect read(`ה' אדש תשפ"ד`) fails :unknown_month
+  expect read("ה' {each(`אד"ר`, `אד"א`, `אד"ש`, `אד"ב`)} תשפ\"ה") fails :not_leap_year
+  expect read(`ל' אד"ש תשפ"ד`) fails :no_such_day
+}
+
+test "Menachem Av may be abbreviated" {
+  text = `ט' במנ"א תשפ"ד`
+  expect helpers.in_english(text) == "9 Av 5784 = 13 August 2024"
+  expect read(text).days[0].hebrew_wording.hebrew == typeset(`ט׳ באב תשפ"ד`)
 }

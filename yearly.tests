@@ -7,7 +7,6 @@ import ./candidates { Choice }
 import ./hebdate { anniversaries, civil_span, read, year_span }
 import ./helpers { end_on }
 import ./months
-import ./span { Span }
 
 fn days_of(year: Year) -> List<HebrewDate> {
   Month.all.flat_map(month => {
