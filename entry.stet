@@ -1,4 +1,4 @@
-// Finds the day, the month and the year in an entry. Whether there's such a date is decided later.
+// Parses an entry into a day, a month and a year. Whether there's such a date is decided later.
 
 import time
 import ./calendar { Month }
